@@ -1,0 +1,17 @@
+# Notes
+
+## Open questions
+- **How far may a range reach?** SPEC.md says "far before year zero", and a day count has to fit in
+  some type. A year is a signed 32-bit number, from -2,147,483,648 to 2,147,483,647. The walk
+  already needs seconds to reach either end.
+- **Do the timed ranges depend on the range that was given?** They don't. The given range is
+  checked, and the three timed ranges are fixed, so that any two reports can be compared.
+
+## Rules that must always hold
+1. A date that's turned into a day count and back is the same date, in negative years too.
+2. February has 29 days exactly when the year is divisible by 4 and not by 100, or by 400.
+3. The three methods give the same day count for every date.
+4. The day after a date has the next day count.
+5. The check passes only if every date in the range was converted, and every answer was right.
+6. No method is called the winner unless it clearly beat both of the others.
+7. Saving a run never loses a run that was saved before, or overwrites some other file.
