@@ -15,6 +15,9 @@ pub const max_day_count = 784_351_576_776
 
 pub type DayCount = Int where min_day_count <= it <= max_day_count
 
+// The calendar repeats every 400 years, which is an era.
+pub const days_in_era = 146_097
+
 // The rule is a claim and not a `where`, so that no method is timed with a test of its own answer.
 pub type Date { pub readonly year: Year, pub readonly month: Month, pub readonly day: Day }
   claim @day <= days_in_month(@year, @month)
