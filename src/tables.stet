@@ -1,0 +1,67 @@
+// Converts by looking up where each year starts in its 400-year era, and where each month starts in
+// its year. The tables are worked out when the program is built, and take under 3 KB.
+import ./calendar { Date, DayCount, days_in_era, days_in_month, days_in_year }
+
+// Eras are counted from one before min_year, so that no division has to deal with a sign.
+const eras_before_zero = 5_368_710
+const years_before_zero = 400 * eras_before_zero
+
+// From January 1 of year 0, it's 719,528 days to 1970-01-01.
+const days_before_epoch = days_in_era * eras_before_zero + 719_528
+
+// The day of the era on which each of its years starts, and then the era's length.
+const year_starts: [u32; 401] = make_year_starts()
+
+// These have a row for a common year, and one for a leap year. Days of the year count from 0.
+const month_starts: [[u16; 12]; 2] = [make_month_starts(2023), make_month_starts(2024)]
+const month_of_day: [[u8; 366]; 2] = [make_month_of_day(0), make_month_of_day(1)]
+
+fn make_year_starts() -> [u32; 401] {
+  var starts = [u32(0); 401]
+  for year in 0..400 { starts[year + 1] = starts[year] + u32(days_in_year(year)) }
+  starts
+}
+
+fn make_month_starts(year: Int) -> [u16; 12] {
+  var starts = [u16(0); 12]
+  for month in 1..12 {
+    starts[month] = starts[month - 1] + u16(days_in_month(year, month))
+  }
+
+  starts
+}
+
+fn make_month_of_day(row: Int) -> [u8; 366] {
+  var months = [u8(0); 366]
+  for index, start in month_starts[row] { months[start..].fill(u8(index + 1)) }
+  months
+}
+
+// Returns 1 for a leap year, and 0 for a common one.
+fn row_of(year_of_era: Int) -> Int {
+  proved require 0 <= year_of_era < 400
+
+  Int(year_starts[year_of_era + 1]) - year_starts[year_of_era] - 365
+}
+
+pub fn to_days(date: Date) -> Int {
+  year = date.year + years_before_zero
+  (era, year_of_era) = (year / 400, year % 400)
+  day_of_year = month_starts[row_of(year_of_era)][date.month - 1] + date.day - 1
+  era * days_in_era + year_starts[year_of_era] + day_of_year - days_before_epoch
+}
+
+pub fn to_date(day_count: DayCount) -> Date {
+  days = day_count + days_before_epoch
+  (era, day_of_era) = (days / days_in_era, days % days_in_era)
+
+  // No year is longer than 366 days, and in 400 years this guess falls behind by less than one.
+  guess = day_of_era / 366
+  year_of_era = guess + Int(day_of_era >= year_starts[guess + 1])
+
+  row = row_of(year_of_era)
+  day_of_year = day_of_era - year_starts[year_of_era]
+  month = month_of_day[row][day_of_year]
+  day = day_of_year - month_starts[row][month - 1] + 1
+  Date(400 * era + year_of_era - years_before_zero, month, day)
+}
