@@ -3,14 +3,25 @@
 import cli
 import io
 import system
+import ./bench { Range }
 import ./calendar { Year }
 import ./check { Years }
+import ./results
 
 // Checks and times three ways to convert Gregorian dates to day counts and back.
 type Command =
-  | check(first: Year, last: Year)  // convert every date in these years with every method
+  | check(first: Year, last: Year)     // convert every date in these years with every method
+  | run(first: Year, last: Year, Run)  // check these years, and then time the methods
+
+data Run {
+  only: Range?,               // time just this range
+  time: TimePerCase = 500ms,  // how long to time each method, for each range and direction
+}
+
+type TimePerCase = Duration where it > 0s, "has to be more than 0s"
 
 Command is cli.Cli
+Run is cli.Cli { only as "--only" }
 
 fn years_between(first: Year, last: Year) -> Years {
   if first > last {
@@ -26,9 +37,18 @@ fn check_years(years: Years) {
   Console.print("All three methods agree, and every date comes back from its day count.")
 }
 
+fn run(years: Years, options: Run) {
+  check_years(years)
+  ranges: List<Range> = if options.only is some(range) { [range] } else { Range.all }
+  Console.print("\nTime per date:")
+  report = bench.measure(ranges, options.time)
+  Console.print(results.table_text(report, ranges).trim_end())
+}
+
 fn perform(command: Command) {
   match command {
     :check(first, last) => check_years(years_between(first, last))
+    :run(first, last, options) => run(years_between(first, last), options)
   }
 }
 

@@ -27,6 +27,11 @@ expect_text out 'Checked 146,097 dates'
 expect_exit 0 "$PROGRAM" check -100000 99999
 expect_text out 'Checked 73,048,500 dates'
 
+# Every range is timed in both directions, and the walk never wins.
+expect_exit 0 "$PROGRAM" run -400 2400 --time 20ms
+[ "$(grep -cE ' ns .*% +(tables|eras|unclear)$' out)" = 6 ]
+[ "$(grep -c ' 0\.00 ns' out)" = 0 ]
+
 expect_exit 2 "$PROGRAM" check 1 0
 expect_text err 'the first year is after the last'
 

@@ -1,0 +1,29 @@
+test "a sample covers its range evenly, out of order" {
+  range = each(Range.all)
+  days = sample_days(range, range.walk_sample_size)
+  expect days.size == range.walk_sample_size and not days.is_sorted()
+  expect days == sample_days(range, range.walk_sample_size)
+
+  years = days.map(day => eras.to_date(day).year)
+  expect years.all(year => range.first <= year <= range.last)
+  middle = (range.first + range.last + 1) / 2
+  expect (years.count(year => year < middle) - days.size / 2).abs() <= 1
+}
+
+test "the timed loops convert every date" {
+  method = each(Method.all)
+  dates: List<Date> = [Date(1970, 1, 2), Date(-1, 12, 31)]
+  expect all_to_days(method, dates) == [1, -719_529]
+  expect all_to_dates(method, [1, -719_529]) == dates
+}
+
+test "times are divided by the size of the sample" {
+  whole = timing.Case {
+    name: "a",
+    samples_ns: [640.0, 96.0],
+    overhead_ns: 16.0,
+    mean_input_size: 64.0,
+  }
+
+  expect per_date(whole) == timing.Case { name: "a", samples_ns: [10.0, 1.5], overhead_ns: 0.25 }
+}
