@@ -17,8 +17,8 @@ const days_from_march_to_january = 306
 
 pub fn to_days(date: Date) -> Int {
   is_early = Int(date.month <= 2)
-  year = date.year + years_before_zero - is_early
-  month = date.month + 12 * is_early
+  year = u64(date.year + years_before_zero - is_early)
+  month = u32(date.month + 12 * is_early)
 
   century = year / 100
   era = century / 4
@@ -26,15 +26,15 @@ pub fn to_days(date: Date) -> Int {
 
   // From March on, the months' starts lie on a line that rises by 979 / 32 days a month.
   days_before_month = (979 * month - 2919) / 32
-  days_before_year + days_before_month + date.day - 1 - days_before_epoch
+  Int(days_before_year) + days_before_month + date.day - 1 - days_before_epoch
 }
 
 pub fn to_date(day_count: DayCount) -> Date {
   // In quarters of a day, every century is as long as an era is in days, and every year is as long
   // as four years are.
-  quarters = 4 * (day_count + days_before_epoch) + 3
+  quarters = 4 * u64(day_count + days_before_epoch) + 3
   century = quarters / days_in_era
-  quarters_in_century = quarters % days_in_era / 4 * 4 + 3
+  quarters_in_century = u32(quarters % days_in_era) | 3
   year_of_century = quarters_in_century / days_in_four_years
   day_of_year = quarters_in_century % days_in_four_years / 4
 
@@ -42,8 +42,8 @@ pub fn to_date(day_count: DayCount) -> Date {
   months = 2141 * day_of_year + 197_913
   is_early = Int(day_of_year >= days_from_march_to_january)
   Date(
-    100 * century + year_of_century + is_early - years_before_zero,
-    months / 65_536 - 12 * is_early,
+    100 * Int(century) + year_of_century + is_early - years_before_zero,
+    Int(months / 65_536) - 12 * is_early,
     months % 65_536 / 2141 + 1,
   )
 }

@@ -45,18 +45,18 @@ fn row_of(year_of_era: Int) -> Int {
 }
 
 pub fn to_days(date: Date) -> Int {
-  year = date.year + years_before_zero
-  (era, year_of_era) = (year / 400, year % 400)
+  year = u64(date.year + years_before_zero)
+  (era, year_of_era) = (Int(year / 400), Int(year % 400))
   day_of_year = month_starts[row_of(year_of_era)][date.month - 1] + date.day - 1
   era * days_in_era + year_starts[year_of_era] + day_of_year - days_before_epoch
 }
 
 pub fn to_date(day_count: DayCount) -> Date {
-  days = day_count + days_before_epoch
-  (era, day_of_era) = (days / days_in_era, days % days_in_era)
+  days = u64(day_count + days_before_epoch)
+  (era, day_of_era) = (Int(days / days_in_era), u32(days % days_in_era))
 
   // No year is longer than 366 days, and in 400 years this guess falls behind by less than one.
-  guess = day_of_era / 366
+  guess = Int(day_of_era / 366)
   year_of_era = guess + Int(day_of_era >= year_starts[guess + 1])
 
   row = row_of(year_of_era)
