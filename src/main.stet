@@ -1,19 +1,21 @@
 // The datebench command. It exits with 1 if a method gives a wrong answer, and with 2 for a wrong
-// command line.
+// command line or a report that can't be read or saved.
 import cli
 import io
 import system
 import ./bench { Range }
 import ./calendar { Year }
 import ./check { Years }
+import ./reports
 import ./results
 
 // Checks and times three ways to convert Gregorian dates to day counts and back.
 type Command =
   | check(first: Year, last: Year)     // convert every date in these years with every method
-  | run(first: Year, last: Year, Run)  // check these years, and then time the methods
+  | run(first: Year, last: Year, Run)  // check these years, time the methods, and save the times
 
 data Run {
+  save: cli.File,             // the report to add this run to. Keep one for each build
   only: Range?,               // time just this range
   time: TimePerCase = 500ms,  // how long to time each method, for each range and direction
 }
@@ -38,11 +40,14 @@ fn check_years(years: Years) {
 }
 
 fn run(years: Years, options: Run) {
+  reports.check_destination(options.save.path())
   check_years(years)
   ranges: List<Range> = if options.only is some(range) { [range] } else { Range.all }
   Console.print("\nTime per date:")
   report = bench.measure(ranges, options.time)
   Console.print(results.table_text(report, ranges).trim_end())
+  count = reports.add_run(options.save.path(), report)
+  Console.print("\nSaved as run {count} in {options.save.text()}.")
 }
 
 fn perform(command: Command) {
@@ -61,6 +66,8 @@ fn main() -> u8 {
     return match failure {
       cli.Error(e) => cli.report(e)
       check.Mismatch(mismatch) => report_error(1, "{mismatch}")
+      reports.NotAReport(e) => report_error(2, "{e}")
+      io.Error(e) => report_error(2, e.unquoted())
     }
   }
 

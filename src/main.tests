@@ -1,7 +1,11 @@
 // These tests run the real main on a simulated machine.
-import server/scenarios { CommandResult, run_command }
+import server/scenarios {
+  CommandResult, check_all_or_nothing, check_concurrent, read_file, run_command, write_file,
+}
 
 fn with_tool(scene: fn()) { scenarios.run(main, autostart: false, scene) }
+
+const quick_run = "run 0 0 --only small --save a.json"
 
 const agreement = "All three methods agree, and every date comes back from its day count.\n"
 
@@ -22,7 +26,7 @@ test "a range that makes no sense is refused" with scenarios {
 }
 
 // The simulated clock stands still, so every time is 0. test/run.sh sees real ones.
-test "run checks, and then times" with scenarios {
+test "run checks, times and saves" with scenarios {
   with_tool(() => {
     timings = """
       Time per date:
@@ -30,15 +34,49 @@ test "run checks, and then times" with scenarios {
       small  1970 to 2069  date to days  0.00 ns    0.0%  0.00 ns    0.0%  0.00 ns    0.0%  unclear
       small  1970 to 2069  days to date  0.00 ns    0.0%  0.00 ns    0.0%  0.00 ns    0.0%  unclear
       """
-    expect run_command("run 0 0 --only small") == CommandResult {
-      stdout: "Checked 366 dates, in the years 0 to 0.\n{agreement}\n{timings}\n",
+    expect run_command(quick_run) == CommandResult {
+      stdout: "Checked 366 dates, in the years 0 to 0.\n{agreement}\n{timings}\n\nSaved as run 1 in a.json.\n",
     }
   })
 }
 
 test "run refuses options that make no sense" with scenarios {
   with_tool(() => {
-    result = run_command(each("run 1 0", "run 0 0 --time 0s", "run 0 0 --only huge"))
+    result = run_command(
+      each("run 1 0 --save a.json", "run 0 0", "{quick_run} --time 0s", "{quick_run} --only huge")
+    )
     expect result.exit_code == 2 and result.stdout == ""
+  })
+}
+
+const earlier_run = `{"cases":[{"name":"earlier","ns":[1.5],"floor":0,"amount":0,"unit":""}]}`
+
+test "a run is added after those that were saved before" with scenarios {
+  with_tool(() => {
+    write_file("a.json", `{"runs":[` + earlier_run + "]}")
+    expect run_command(quick_run).stdout.ends_with("Saved as run 2 in a.json.\n")
+    expect (read_file("a.json") else "").starts_with(`{"runs":[` + earlier_run + ",")
+  })
+}
+
+test "a file that isn't a report is refused at once, and left alone" with scenarios {
+  with_tool(() => {
+    contents = each("", "notes", `{}`, `{"runs":[`, `{"runs":[],"other":1}`)
+    write_file("a.json", contents)
+    result = run_command(quick_run)
+    expect result.exit_code == 2 and result.stdout == ""
+    expect result.stderr.starts_with("datebench: a.json isn't a datebench report: ")
+    expect read_file("a.json") == contents
+  })
+}
+
+test "two runs at once are both saved" with scenarios {
+  with_tool(() => check_concurrent(quick_run, quick_run))
+}
+
+test "whatever fails, a run is saved whole or not at all" with scenarios {
+  with_tool(() => {
+    write_file("a.json", `{"runs":[` + earlier_run + "]}")
+    check_all_or_nothing(quick_run)
   })
 }

@@ -28,9 +28,10 @@ expect_exit 0 "$PROGRAM" check -100000 99999
 expect_text out 'Checked 73,048,500 dates'
 
 # Every range is timed in both directions, and the walk never wins.
-expect_exit 0 "$PROGRAM" run -400 2400 --time 20ms
+expect_exit 0 "$PROGRAM" run -400 2400 --time 20ms --save old.json
 [ "$(grep -cE ' ns .*% +(tables|eras|unclear)$' out)" = 6 ]
 [ "$(grep -c ' 0\.00 ns' out)" = 0 ]
+expect_text out 'Saved as run 1 in old.json'
 
 expect_exit 2 "$PROGRAM" check 1 0
 expect_text err 'the first year is after the last'
