@@ -11,8 +11,9 @@ import ./results
 
 // Checks and times three ways to convert Gregorian dates to day counts and back.
 type Command =
-  | check(first: Year, last: Year)     // convert every date in these years with every method
+  | check(first: Year, last: Year)  // convert every date in these years with every method
   | run(first: Year, last: Year, Run)  // check these years, time the methods, and save the times
+  | compare(earlier: cli.File, later: cli.File)  // compare two builds' reports
 
 data Run {
   save: cli.File,             // the report to add this run to. Keep one for each build
@@ -50,10 +51,16 @@ fn run(years: Years, options: Run) {
   Console.print("\nSaved as run {count} in {options.save.text()}.")
 }
 
+fn compare(earlier: Path, later: Path) {
+  comparison = results.comparison_text(reports.read_runs(earlier), reports.read_runs(later))
+  Console.print(comparison.trim_end())
+}
+
 fn perform(command: Command) {
   match command {
     :check(first, last) => check_years(years_between(first, last))
     :run(first, last, options) => run(years_between(first, last), options)
+    :compare(earlier, later) => compare(earlier.path(), later.path())
   }
 }
 

@@ -80,3 +80,24 @@ test "whatever fails, a run is saved whole or not at all" with scenarios {
     check_all_or_nothing(quick_run)
   })
 }
+
+test "compare sets the later build against the earlier one" with scenarios {
+  with_tool(() => {
+    write_file("old.json", `{"runs":[` + earlier_run + "]}")
+    write_file("new.json", `{"runs":[` + earlier_run.replace("1.5", "3") + "]}")
+    result = run_command("compare old.json new.json")
+    expect result.exit_code == 0 and result.stdout.contains("2.00x slower), was 1.50 ns")
+  })
+}
+
+test "compare needs two reports" with scenarios {
+  with_tool(() => {
+    write_file("old.json", `{"runs":[` + earlier_run + "]}")
+    expect run_command("compare old.json new.json")
+      == CommandResult { exit_code: 2, stderr: "datebench: new.json: no such file or folder\n" }
+
+    write_file("new.json", "notes")
+    result = run_command("compare old.json new.json")
+    expect result.exit_code == 2 and result.stderr.contains("new.json isn't a datebench report")
+  })
+}

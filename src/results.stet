@@ -1,8 +1,12 @@
-// Picks the winners of a run, and writes its table.
+// Picks the winners of a run, and words the results of a run or of a comparison.
+import printf
 import unicode
 import extra/timing { Case, Report }
 import ./bench { Direction, Range, case_name }
 import ./methods { Method }
+
+// With fewer runs than this of either build, timing calls no change clear.
+const runs_needed = 6
 
 // One method's times, for one range and direction.
 data Entry { method: Method, case: Case }
@@ -47,4 +51,22 @@ pub fn table_text(report: Report, ranges: [Range]) -> Text {
   heading.push("winner")
   rows = ranges.flat_map(range => Direction.all.map(direction => row(report, range, direction)))
   unicode.format_table([heading] + rows, alignments)
+}
+
+pub fn comparison_text(earlier: [Report], later: [Report]) -> Text {
+  var text = "Time per date in the later build, from {later.size.with_noun("run", "runs")}, "
+    + "against {earlier.size.with_noun("run", "runs")} of the earlier one:\n"
+
+  // The cases' names come from files, which may be someone else's.
+  for line in timing.compare_runs(earlier, later).lines() {
+    text.add("{printf.replace_control_chars(line)}\n")
+  }
+
+  if min(earlier.size, later.size) < runs_needed {
+    text.add(
+      "\nFor a clear answer, run the two builds in turn, at least {runs_needed} times each.\n"
+    )
+  }
+
+  text
 }

@@ -44,3 +44,30 @@ test "the table has each method's median and spread, and the winner" {
 
     """
 }
+
+fn runs_of(count: Size, name: Str, ns: F64) -> List<Report> {
+  List.filled(count, Report { cases: [Case { name, samples_ns: steady(ns) }] })
+}
+
+test "six runs of each build show a change" {
+  expect comparison_text(runs_of(6, "a", 5.0), runs_of(7, "a", 2.0)) == """
+    Time per date in the later build, from 7 runs, against 6 runs of the earlier one:
+        a call     best  spread  runs  since the earlier build
+    a  2.00 ns  2.00 ns    0.0%     7  2.50x faster, was 5.00 ns
+
+    """
+}
+
+test "with fewer runs, it asks for more" {
+  (earlier, later) = each((5, 6), (6, 5), (1, 1))
+  text = comparison_text(runs_of(earlier, "a", 5.0), runs_of(later, "a", 2.0))
+  expect text.contains("not clear") and text.ends_with("at least 6 times each.\n")
+}
+
+test "a report can't send escape codes to the terminal" {
+  expect not comparison_text(runs_of(1, "\u{1b}[2J", 1.0), runs_of(1, "\u{1b}[H", 1.0)).has(0x1b)
+}
+
+test "any reports can be compared" (earlier: List<Report>, later: List<Report>) {
+  expect comparison_text(earlier, later).starts_with("Time per date")
+}

@@ -33,6 +33,11 @@ expect_exit 0 "$PROGRAM" run -400 2400 --time 20ms --save old.json
 [ "$(grep -c ' 0\.00 ns' out)" = 0 ]
 expect_text out 'Saved as run 1 in old.json'
 
+# A later run is compared with it, case by case.
+expect_exit 0 "$PROGRAM" run 0 0 --time 20ms --only small --save new.json
+expect_exit 0 "$PROGRAM" compare old.json new.json
+[ "$(grep -c '^1970 to 2069, .*, was ' out)" = 6 ]
+
 expect_exit 2 "$PROGRAM" check 1 0
 expect_text err 'the first year is after the last'
 
