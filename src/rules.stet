@@ -1,0 +1,57 @@
+// The rules in SPEC.md, proved for every method and every date. They hold wherever the walk starts.
+import ./calendar { Date, DayCount, Year, days_in_month }
+import ./counting { counts_differ, year_length }
+import ./methods { Method }
+import ./walk { NewYear }
+
+pub proof fn dates_round_trip(method: Method, start: NewYear, date: Date) {
+  claim method.to_date(method.to_days(date, start), start) == date
+
+  counts_differ(date, method.to_date(method.to_days(date, start), start))
+}
+
+pub proof fn counts_round_trip(method: Method, start: NewYear, day_count: DayCount) {
+  claim method.to_days(method.to_date(day_count, start), start) == day_count
+}
+
+// This repeats the leap rule on purpose, so that a slip in the calendar's own can't hide.
+pub proof fn february_follows_the_leap_rule(method: Method, start: NewYear, year: Year) {
+  spec has_leap_day =
+    (year.floor_mod(4) == 0 and year.floor_mod(100) != 0) or year.floor_mod(400) == 0
+  spec length = if has_leap_day { 29 } else { 28 }
+  claim days_in_month(year, 2) == length
+  claim method.to_days(Date(year, 3, 1), start) - method.to_days(Date(year, 2, 1), start) == length
+}
+
+pub proof fn other_months_never_change(year: Year) {
+  claim every month in [4, 6, 9, 11] { days_in_month(year, month) == 30 }
+  claim every month in [1, 3, 5, 7, 8, 10, 12] { days_in_month(year, month) == 31 }
+}
+
+pub proof fn methods_agree(method: Method, start: NewYear, date: Date, day_count: DayCount) {
+  claim method.to_days(date, start) == walk.to_days(date)
+  claim method.to_date(day_count, start) == walk.to_date(day_count)
+
+  counts_differ(method.to_date(day_count, start), walk.to_date(day_count))
+}
+
+spec fn is_day_after(today: Date, next: Date) -> Bool {
+  if today.day < days_in_month(today.year, today.month) {
+    (next.year, next.month, next.day) == (today.year, today.month, today.day + 1)
+  } else if today.month < 12 {
+    (next.year, next.month, next.day) == (today.year, today.month + 1, 1)
+  } else {
+    (next.year, next.month, next.day) == (today.year + 1, 1, 1)
+  }
+}
+
+pub proof fn counts_are_consecutive(method: Method, start: NewYear, today: Date, next: Date) {
+  require is_day_after(today, next)
+  claim method.to_days(next, start) == method.to_days(today, start) + 1
+
+  year_length(today.year)
+}
+
+pub proof fn counts_start_in_1970(method: Method, start: NewYear) {
+  claim method.to_days(Date(1970, 1, 1), start) == 0
+}
