@@ -25,6 +25,6 @@ pub proof fn year_length(year: Int) {
 pub proof fn counts_differ(a: Date, b: Date) {
   claim if count_of(a) == count_of(b) { a == b }
 
-  year_length(a.year)
-  year_length(b.year)
+  year_length(a.year)  // a's count comes before the start of its next year.
+  year_length(b.year)  // The same goes for b.
 }

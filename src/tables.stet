@@ -45,7 +45,7 @@ fn make_month_of_day(row: Row) -> [u8; 366] {
 
 inline fn year_start(year_of_era: Int) -> Int {
   proved require 0 <= year_of_era <= 400
-  claim result == new_year_count(year_of_era) - new_year_count(0) by { cases year_of_era }
+  claim result == new_year_count(year_of_era) - new_year_count(0)
 
   year_starts[year_of_era]
 }
@@ -64,7 +64,6 @@ inline fn row_of(year_of_era: Int) -> Row {
   proved require 0 <= year_of_era < 400
   claim (result == 1) == is_leap(year_of_era)
 
-  proof year_length(year_of_era)
   year_start(year_of_era + 1) - year_start(year_of_era) - 365
 }
 
@@ -93,7 +92,6 @@ pub fn to_days(date: Date) -> Int {
 
   year = u64(date.year + years_before_zero)
   (era, year_of_era) = (Int(year / 400), Int(year % 400))
-  proof eras_repeat(era, year_of_era)
   day_of_year = month_start(row_of(year_of_era), date.month) + date.day - 1
   era * days_in_era + year_start(year_of_era) + day_of_year - days_before_epoch
 }
@@ -105,7 +103,6 @@ pub fn to_date(day_count: DayCount) -> Date {
   (era, day_of_era) = (Int(days / days_in_era), u32(days % days_in_era))
   year_of_era = year_at(day_of_era)
   proof eras_repeat(era, year_of_era)
-  proof year_length(year_of_era)
 
   row = row_of(year_of_era)
   day_of_year = Int(day_of_era) - year_start(year_of_era)

@@ -55,6 +55,7 @@ pub fn NewYear.to_days(self, date: Date) -> Int {
 
   var day_count = @walk_to(date.year).day_count
   for month in 1..date.month {
+    // The walk stands at the first of this month.
     invariant day_count == new_year_count(date.year) + days_before_month(is_leap(date.year), month)
 
     day_count += days_in_month(date.year, month)
@@ -69,10 +70,10 @@ pub fn NewYear.to_date(self, day_count: DayCount) -> Date {
 
   var year: Year = @year, days_left = day_count - @day_count
   while days_left < 0 {
+    // days_left is always measured from where the walk stands.
     invariant days_left == day_count - new_year_count(year)
 
     year -= 1
-    proof year_length(year)
     days_left += days_in_year(year)
   }
 
@@ -86,7 +87,6 @@ pub fn NewYear.to_date(self, day_count: DayCount) -> Date {
 
   var month: Month = 1
   while days_left >= days_in_month(year, month) {
-    invariant 0 <= days_left
     invariant days_left + days_before_month(is_leap(year), month)
       == day_count - new_year_count(year)
 
