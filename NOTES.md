@@ -15,3 +15,14 @@
 5. The check passes only if every date in the range was converted, and every answer was right.
 6. No method is called the winner unless it clearly beat both of the others.
 7. Saving a run never loses a run that was saved before, or overwrites some other file.
+
+## Other rules
+- While checking, the walk sets out from the start of each date's year, which it reached by walking.
+  While it's timed, it sets out from 1970 for every date.
+- The check stops at a wrong answer, and reports the earliest. Nothing is then timed or saved.
+- Each range is timed on the same 16,384 dates in every run, spread evenly and shuffled. The walk gets
+  1,024 dates in the medium range and 64 in the wide one, because it's so slow there.
+- A report's runs are taken to be from one build. Nothing checks that.
+- A file that's in the way of `--save` and isn't a report, even an empty one, is refused before the
+  check starts. A report's folder has to exist, and if the save fails, the times are still printed.
+- `compare` exits with 0 even if the later build is slower.
