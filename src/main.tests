@@ -75,6 +75,7 @@ test "two runs at once are both saved" with scenarios {
 }
 
 test "whatever fails, a run is saved whole or not at all" with scenarios {
+  set_time_limit(120s)  // It runs the whole command for each fault.
   with_tool(() => {
     write_file("a.json", `{"runs":[` + earlier_run + "]}")
     check_all_or_nothing(quick_run)
