@@ -2,8 +2,15 @@
 // what a day count means. Its time grows with the distance from 1970.
 must not panic
 
-import ./calendar { Date, DayCount, Month, Year, days_in_month, days_in_year, epoch_year, is_leap }
+import ./calendar {
+  Date, DayCount, Month, Year, days_in_era, days_in_month, days_in_year, epoch_year, is_leap,
+  max_year, min_year,
+}
 import ./counting { count_of, days_before_month, new_year_count, year_length }
+import ./strides
+
+// For fewer years than this, single steps are quicker than a stride.
+const short_walk = 8
 
 // A January 1 that a walk has reached. Converting from a nearby one saves walking there again.
 pub type NewYear { pub readonly year: Year, pub readonly day_count: Int }
@@ -46,7 +53,43 @@ pub fn NewYear.walk_to(self, year: Year) -> NewYear {
   claim result.year == year
 
   proof walk_follows_formula(@year, year)
-  NewYear { year, day_count: @day_count + days_between(@year, year) }
+  days = if (year - @year).abs() < short_walk {
+    days_between(@year, year)
+  } else if year > @year {
+    strides.days_between(@year, year)
+  } else {
+    -strides.days_between(year, @year)
+  }
+
+  NewYear { year, day_count: @day_count + days }
+}
+
+// Walks to the start of the year that this day is in.
+pub fn NewYear.walk_to_day(self, day_count: DayCount) -> NewYear {
+  claim result.day_count <= day_count < result.day_count + days_in_year(result.year)
+  claim terminates
+
+  // The mean length of a year says roughly how far to go. Single steps then find the year.
+  guess = @year + (400 * (day_count - @day_count)).floor_div(days_in_era)
+  near = @walk_to(guess.clamp(min_year, max_year))
+  var year: Year = near.year, days_left = day_count - near.day_count
+  while days_left < 0 {
+    // days_left is always measured from where the walk stands.
+    invariant days_left == day_count - new_year_count(year)
+
+    year -= 1
+    days_left += days_in_year(year)
+  }
+
+  while days_left >= days_in_year(year) {
+    invariant 0 <= days_left == day_count - new_year_count(year)
+
+    proof year_length(year)
+    days_left -= days_in_year(year)
+    year += 1
+  }
+
+  NewYear { year, day_count: day_count - days_left }
 }
 
 pub fn NewYear.to_days(self, date: Date) -> Int {
@@ -68,24 +111,9 @@ pub fn NewYear.to_date(self, day_count: DayCount) -> Date {
   claim count_of(result) == day_count
   claim terminates
 
-  var year: Year = @year, days_left = day_count - @day_count
-  while days_left < 0 {
-    // days_left is always measured from where the walk stands.
-    invariant days_left == day_count - new_year_count(year)
-
-    year -= 1
-    days_left += days_in_year(year)
-  }
-
-  while days_left >= days_in_year(year) {
-    invariant 0 <= days_left == day_count - new_year_count(year)
-
-    proof year_length(year)
-    days_left -= days_in_year(year)
-    year += 1
-  }
-
-  var month: Month = 1
+  new_year = @walk_to_day(day_count)
+  year = new_year.year
+  var month: Month = 1, days_left = day_count - new_year.day_count
   while days_left >= days_in_month(year, month) {
     invariant days_left + days_before_month(is_leap(year), month)
       == day_count - new_year_count(year)
