@@ -1,20 +1,20 @@
 // Times each method, in each direction, over three fixed ranges of years.
 import random
 import extra/timing
-import ./calendar { Date, DayCount, Year }
+import ./calendar { Date }
 import ./eras
 import ./methods { Method }
-import ./tables
+import ./packed { Converted, Counts, Dates, PackedYear, ShortCount, batch_of, batch_size }
 import ./walk
 
 // This is too many for the processor to learn the branches by heart.
 const sample_size = 16_384
 
-// Far from 1970 the walk takes milliseconds for a date, so it gets a thinner sample there.
-pub table Range | first: Year | last: Year | walk_sample_size: Size {
-  small         | 1970        | 2069       | sample_size
-  medium        | -9999       | 9999       | 1024
-  wide          | -1_000_000  | 1_000_000  | 64
+// Far from 1970 the walk is slow, so it gets a thinner sample there. Each size is whole batches.
+pub table Range | first: PackedYear | last: PackedYear | walk_sample_size: Size {
+  small         | 1970              | 2069             | sample_size
+  medium        | -9999             | 9999             | 1024
+  wide          | -1_000_000        | 1_000_000        | 64
 }
 
 pub table Direction | title: Str {
@@ -29,50 +29,52 @@ pub fn case_name(range: Range, direction: Direction, method: Method) -> Text {
 
 // Returns the same days in every run, in a random order. There's one from each equal slice of the
 // range, so that even a thin sample is as far from 1970, on average, as the whole range is.
-fn sample_days(range: Range, size: Size) -> List<DayCount> {
+fn sample_days(range: Range, size: Size) -> List<ShortCount> {
   first = eras.to_days(Date(range.first, 1, 1))
   length = eras.to_days(Date(range.last, 12, 31)) + 1 - first
   var rng = random.new(1)
   var days = List.filled_by(size, i => {
-    DayCount(first + rng.between(i * length / size, (i + 1) * length / size - 1))
+    ShortCount(first + rng.between(i * length / size, (i + 1) * length / size - 1))
   })
 
   rng.shuffle(edit days)
   days
 }
 
-// One conversion is too quick to time, so each timed call converts a whole sample.
+// One batch is too quick to time, so each timed call converts a whole sample.
 type Sample {
   range: Range,
   method: Method,
-  dates: timing.Inputs<List<Date>>,
-  days: timing.Inputs<List<DayCount>>,
+  dates: timing.Inputs<List<Dates>>,
+  days: timing.Inputs<List<Counts>>,
 }
 
 fn Sample.new(range: Range, method: Method) -> Sample {
   days = sample_days(range, if method is :walk { range.walk_sample_size } else { sample_size })
+  counts = days.chunks(batch_size).map(batch => batch_of(k => batch[k]))
+  dates = counts.map(batch => batch_of(k => packed.pack(eras.to_date(batch[k]))))
   Sample {
     range,
     method,
-    dates: timing.inputs_with_size([days.map(eras.to_date)], "date", dates => dates.size),
-    days: timing.inputs_with_size([days], "date", counts => counts.size),
+    dates: timing.inputs_with_size([dates], "date", all => all.size * batch_size),
+    days: timing.inputs_with_size([counts], "date", all => all.size * batch_size),
   }
 }
 
 // Each method has a loop of its own, so that choosing the method isn't part of the time.
-fn all_to_days(method: Method, dates: [Date]) -> List<Int> {
+simd fn all_to_days(method: Method, batches: [Dates]) -> List<Converted> {
   match method {
-    :walk => dates.map(walk.to_days)
-    :tables => dates.map(tables.to_days)
-    :eras => dates.map(eras.to_days)
+    :walk => batches.map(dates => Method.walk.batch_to_days(dates, walk.epoch))
+    :tables => batches.map(dates => Method.tables.batch_to_days(dates, walk.epoch))
+    :eras => batches.map(dates => Method.eras.batch_to_days(dates, walk.epoch))
   }
 }
 
-fn all_to_dates(method: Method, days: [DayCount]) -> List<Date> {
+simd fn all_to_dates(method: Method, batches: [Counts]) -> List<Converted> {
   match method {
-    :walk => days.map(walk.to_date)
-    :tables => days.map(tables.to_date)
-    :eras => days.map(eras.to_date)
+    :walk => batches.map(counts => Method.walk.batch_to_dates(counts, walk.epoch))
+    :tables => batches.map(counts => Method.tables.batch_to_dates(counts, walk.epoch))
+    :eras => batches.map(counts => Method.eras.batch_to_dates(counts, walk.epoch))
   }
 }
 

@@ -2,6 +2,7 @@ test "a sample covers its range evenly, out of order" {
   range = each(Range.all)
   days = sample_days(range, range.walk_sample_size)
   expect days.size == range.walk_sample_size and not days.is_sorted()
+  expect days.size % batch_size == 0
   expect days == sample_days(range, range.walk_sample_size)
 
   years = days.map(day => eras.to_date(day).year)
@@ -12,9 +13,12 @@ test "a sample covers its range evenly, out of order" {
 
 test "the timed loops convert every date" {
   method = each(Method.all)
-  dates: List<Date> = [Date(1970, 1, 2), Date(-1, 12, 31)]
-  expect all_to_days(method, dates) == [1, -719_529]
-  expect all_to_dates(method, [1, -719_529]) == dates
+  range = each(Range.all)
+  days = sample_days(range, 2 * batch_size)
+  counts = days.chunks(batch_size).map(batch => batch_of(k => batch[k]))
+  dates = counts.map(batch => batch_of(k => packed.pack(eras.to_date(batch[k]))))
+  expect all_to_days(method, dates) == counts.map(batch => batch_of(k => i32(batch[k])))
+  expect all_to_dates(method, counts) == dates.map(batch => batch_of(k => i32(batch[k])))
 }
 
 test "times are divided by the size of the sample" {

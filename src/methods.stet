@@ -2,6 +2,7 @@
 import ./calendar { Date, DayCount }
 import ./counting { count_of }
 import ./eras
+import ./packed { Converted, Counts, Dates, batch_size }
 import ./tables
 import ./walk { NewYear }
 
@@ -30,4 +31,19 @@ pub inline fn Method.to_date(self, day_count: DayCount, start: NewYear) -> Date 
     :tables => tables.to_date(day_count)
     :eras => eras.to_date(day_count)
   }
+}
+
+pub inline fn Method.batch_to_days(self, dates: Dates, start: NewYear) -> Converted {
+  var counts = [i32(0); batch_size]
+  for k in 0..batch_size {
+    if packed.unpack(dates[k]) is some(date) { counts[k] = i32(@to_days(date, start)) }
+  }
+
+  counts
+}
+
+pub inline fn Method.batch_to_dates(self, counts: Counts, start: NewYear) -> Converted {
+  var dates = [i32(0); batch_size]
+  for k in 0..batch_size { dates[k] = packed.pack(@to_date(counts[k], start)) }
+  dates
 }
