@@ -3,8 +3,10 @@ import random
 import extra/timing
 import ./calendar { Date }
 import ./eras
+import ./eras_batch
+import ./lanes { batch_size }
 import ./methods { Method }
-import ./packed { Converted, Counts, Dates, PackedYear, ShortCount, batch_of, batch_size }
+import ./packed { Converted, Counts, Dates, PackedYear, ShortCount, batch_of }
 import ./walk
 
 // This is too many for the processor to learn the branches by heart.
@@ -61,20 +63,18 @@ fn Sample.new(range: Range, method: Method) -> Sample {
   }
 }
 
-// Each method has a loop of its own, so that choosing the method isn't part of the time.
-simd fn all_to_days(method: Method, batches: [Dates]) -> List<Converted> {
+// Each method has loops of its own, so that choosing the method isn't part of the time.
+fn all_to_days(method: Method, batches: [Dates]) -> List<Converted> {
   match method {
-    :walk => batches.map(dates => Method.walk.batch_to_days(dates, walk.epoch))
-    :tables => batches.map(dates => Method.tables.batch_to_days(dates, walk.epoch))
-    :eras => batches.map(dates => Method.eras.batch_to_days(dates, walk.epoch))
+    :eras => eras_batch.all_to_days(batches)
+    else => batches.map(dates => method.batch_to_days(dates, walk.epoch))
   }
 }
 
-simd fn all_to_dates(method: Method, batches: [Counts]) -> List<Converted> {
+fn all_to_dates(method: Method, batches: [Counts]) -> List<Converted> {
   match method {
-    :walk => batches.map(counts => Method.walk.batch_to_dates(counts, walk.epoch))
-    :tables => batches.map(counts => Method.tables.batch_to_dates(counts, walk.epoch))
-    :eras => batches.map(counts => Method.eras.batch_to_dates(counts, walk.epoch))
+    :eras => eras_batch.all_to_dates(batches)
+    else => batches.map(counts => method.batch_to_dates(counts, walk.epoch))
   }
 }
 

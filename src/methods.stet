@@ -2,7 +2,9 @@
 import ./calendar { Date, DayCount }
 import ./counting { count_of }
 import ./eras
-import ./packed { Converted, Counts, Dates, batch_size }
+import ./eras_batch
+import ./lanes { batch_size }
+import ./packed { Converted, Counts, Dates }
 import ./tables
 import ./walk { NewYear }
 
@@ -34,6 +36,7 @@ pub inline fn Method.to_date(self, day_count: DayCount, start: NewYear) -> Date 
 }
 
 pub inline fn Method.batch_to_days(self, dates: Dates, start: NewYear) -> Converted {
+  if self is :eras { return eras_batch.to_days(dates) }
   var counts = [i32(0); batch_size]
   for k in 0..batch_size {
     if packed.unpack(dates[k]) is some(date) { counts[k] = i32(@to_days(date, start)) }
@@ -43,6 +46,7 @@ pub inline fn Method.batch_to_days(self, dates: Dates, start: NewYear) -> Conver
 }
 
 pub inline fn Method.batch_to_dates(self, counts: Counts, start: NewYear) -> Converted {
+  if self is :eras { return eras_batch.to_dates(counts) }
   var dates = [i32(0); batch_size]
   for k in 0..batch_size { dates[k] = packed.pack(@to_date(counts[k], start)) }
   dates

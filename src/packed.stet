@@ -2,8 +2,7 @@
 // A packed date is 512 * year + 32 * month + day. Years too far off for that are converted singly.
 
 import ./calendar { Date, Day, Month, days_in_month }
-
-pub const batch_size = 64
+import ./lanes { batch_size }
 
 pub const year_unit = 512
 pub const month_unit = 32
