@@ -7,6 +7,7 @@ import ./eras_batch
 import ./lanes { batch_size }
 import ./methods { Method }
 import ./packed { Converted, Counts, Dates, PackedYear, ShortCount, batch_of }
+import ./tables_batch
 import ./walk
 
 // This is too many for the processor to learn the branches by heart.
@@ -67,14 +68,16 @@ fn Sample.new(range: Range, method: Method) -> Sample {
 fn all_to_days(method: Method, batches: [Dates]) -> List<Converted> {
   match method {
     :eras => eras_batch.all_to_days(batches)
-    else => batches.map(dates => method.batch_to_days(dates, walk.epoch))
+    :tables => tables_batch.all_to_days(batches)
+    :walk => batches.map(dates => method.batch_to_days(dates, walk.epoch))
   }
 }
 
 fn all_to_dates(method: Method, batches: [Counts]) -> List<Converted> {
   match method {
     :eras => eras_batch.all_to_dates(batches)
-    else => batches.map(counts => method.batch_to_dates(counts, walk.epoch))
+    :tables => tables_batch.all_to_dates(batches)
+    :walk => batches.map(counts => method.batch_to_dates(counts, walk.epoch))
   }
 }
 

@@ -1,0 +1,96 @@
+// The tables method for a batch of packed dates, in years that start on March 1. No table has more
+// than 128 bytes, so each stays in registers, where one shuffle looks up a whole vector.
+must not panic
+
+import ./calendar { Date, days_in_month, days_in_year }
+import ./lanes { high_half, i32s, low_halves, u16s, u32s, u8s }
+import ./march
+import ./packed { Converted, Counts, Dates, month_unit, year_unit }
+
+// A cycle is four years, and ends with a leap day unless it's the last of some centuries.
+const days_in_cycle = 1461
+
+// The leap days from the start of an era to each of its cycles. The guess at an era falls short, so
+// the table covers cycles 4 to 131, and the last four take the places of the first.
+const leap_days: [u8; 128] = make_leap_days()
+
+// The days from March 1 to the start of each shifted month.
+const month_starts: [u16; 16] = make_month_starts()
+
+// A cycle is cut into slices of 32 days, and a new month starts in each at most once. That's its
+// turn. Adding the step from before or after the turn to a day of the cycle gives its packed date.
+data Slices { turns: [u16; 64], steps_before: [u16; 64], steps_after: [u16; 64] }
+
+const slice_size = 32
+const slices = make_slices()
+
+fn make_leap_days() -> [u8; 128] {
+  var counts = [u8(0); 128], days = 0
+  for cycle in 1..132 {
+    days += days_in_year(4 * cycle) - 365
+    counts[cycle % 128] = u8(days)
+  }
+
+  counts
+}
+
+fn make_month_starts() -> [u16; 16] {
+  var starts = [u16(0); 16], days = 0
+  for month in [3, 4, 5, 6, 7, 8, 9, 10, 11, 12, 1, 2] {
+    starts[(month + 13) % 16] = u16(days)
+    days += days_in_month(0, month)
+  }
+
+  starts
+}
+
+fn make_slices() -> Slices {
+  var made = Slices { turns: [0; 64], steps_before: [0; 64], steps_after: [0; 64] }
+  var year = 0, month = 3, day = 1
+  for day_of_cycle in 0..days_in_cycle {
+    slice = day_of_cycle / slice_size
+    step = u16(packed.pack(Date(year, month, day)) - day_of_cycle)
+    if day_of_cycle % slice_size == 0 { made.steps_before[slice] = step }
+    if day == 1 { made.turns[slice] = u16(day_of_cycle) }
+    made.steps_after[slice] = step
+
+    day += 1
+    if day > days_in_month(year, month) { (month, day) = (month + 1, 1) }
+    if month > 12 { (year, month) = (year + 1, 1) }
+  }
+
+  made
+}
+
+pub inline fn to_days(dates: Dates) -> Converted {
+  shifted = march.shifted(dates)
+  years = u32s(k => shifted[k] / year_unit)
+  highs = u16s(k => u16(shifted[k] >> 16))
+  (lows, low_years) = (low_halves(shifted), low_halves(years))
+
+  // highs[k] is year / 128. This is year / 400, or one less.
+  eras = u16s(k => high_half(highs[k], 41_943) / 2)
+  cycles = u16s(k => (low_years[k] -% 400 *% eras[k]) / 4 % 128)
+  places = u8s(k => u8(cycles[k]))
+  leaps = u8s(k => leap_days[places[k] % 128])
+  months = u16s(k => month_starts[lows[k] / month_unit % 16])
+  days = u16s(k => u16(leaps[k]) +% months[k] +% lows[k] % month_unit)
+  i32s(k => i32.wrap(365 * years[k] + 97 * u32(eras[k]) + u32(days[k]) -% march.epoch_day))
+}
+
+pub inline fn to_dates(counts: Counts) -> Converted {
+  (centuries, days) = march.split(counts)
+  march.join(centuries, u16s(k => date_in_century(days[k] -% 1)))
+}
+
+inline fn date_in_century(day: u16) -> u16 {
+  (cycle, day_of_cycle) = (day / days_in_cycle, day % days_in_cycle)
+  slice = day_of_cycle / slice_size
+  (before, after) = (slices.steps_before[slice], slices.steps_after[slice])
+  step = if day_of_cycle < slices.turns[slice] { before } else { after }
+  4 * year_unit *% cycle +% day_of_cycle +% step
+}
+
+pub simd fn all_to_days(batches: [Dates]) -> List<Converted> { batches.map(to_days) }
+
+pub simd fn all_to_dates(batches: [Counts]) -> List<Converted> { batches.map(to_dates) }
