@@ -8,7 +8,7 @@ import ./lanes { batch_size }
 import ./methods { Method }
 import ./packed { Converted, Counts, Dates, PackedYear, ShortCount, batch_of }
 import ./tables_batch
-import ./walk
+import ./walk_batch
 
 // This is too many for the processor to learn the branches by heart.
 const sample_size = 16_384
@@ -67,17 +67,17 @@ fn Sample.new(range: Range, method: Method) -> Sample {
 // Each method has loops of its own, so that choosing the method isn't part of the time.
 fn all_to_days(method: Method, batches: [Dates]) -> List<Converted> {
   match method {
-    :eras => eras_batch.all_to_days(batches)
+    :walk => walk_batch.all_to_days(batches)
     :tables => tables_batch.all_to_days(batches)
-    :walk => batches.map(dates => method.batch_to_days(dates, walk.epoch))
+    :eras => eras_batch.all_to_days(batches)
   }
 }
 
 fn all_to_dates(method: Method, batches: [Counts]) -> List<Converted> {
   match method {
-    :eras => eras_batch.all_to_dates(batches)
+    :walk => walk_batch.all_to_dates(batches)
     :tables => tables_batch.all_to_dates(batches)
-    :walk => batches.map(counts => method.batch_to_dates(counts, walk.epoch))
+    :eras => eras_batch.all_to_dates(batches)
   }
 }
 

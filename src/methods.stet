@@ -3,11 +3,11 @@ import ./calendar { Date, DayCount }
 import ./counting { count_of }
 import ./eras
 import ./eras_batch
-import ./lanes { batch_size }
 import ./packed { Converted, Counts, Dates }
 import ./tables
 import ./tables_batch
 import ./walk { NewYear }
+import ./walk_batch
 
 pub type Method = walk | tables | eras
 
@@ -37,20 +37,21 @@ pub inline fn Method.to_date(self, day_count: DayCount, start: NewYear) -> Date 
 }
 
 pub inline fn Method.batch_to_days(self, dates: Dates, start: NewYear) -> Converted {
-  if self is :eras { return eras_batch.to_days(dates) }
-  if self is :tables { return tables_batch.to_days(dates) }
-  var counts = [i32(0); batch_size]
-  for k in 0..batch_size {
-    if packed.unpack(dates[k]) is some(date) { counts[k] = i32(@to_days(date, start)) }
-  }
+  proved require packed.min_year <= start.year <= packed.max_year
 
-  counts
+  match self {
+    :walk => walk_batch.to_days(dates, start)
+    :tables => tables_batch.to_days(dates)
+    :eras => eras_batch.to_days(dates)
+  }
 }
 
 pub inline fn Method.batch_to_dates(self, counts: Counts, start: NewYear) -> Converted {
-  if self is :eras { return eras_batch.to_dates(counts) }
-  if self is :tables { return tables_batch.to_dates(counts) }
-  var dates = [i32(0); batch_size]
-  for k in 0..batch_size { dates[k] = packed.pack(@to_date(counts[k], start)) }
-  dates
+  proved require packed.min_year <= start.year <= packed.max_year
+
+  match self {
+    :walk => walk_batch.to_dates(counts, start)
+    :tables => tables_batch.to_dates(counts)
+    :eras => eras_batch.to_dates(counts)
+  }
 }

@@ -2,6 +2,7 @@
 import sim
 import ./calendar { days_in_era }
 import ./known_dates { known }
+import ./lanes { batch_size }
 import ./packed { ShortCount, batch_of }
 import ./walk
 
