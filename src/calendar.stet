@@ -35,7 +35,7 @@ pub Date is Shown {
   }
 }
 
-pub fn is_leap(year: Int) -> Bool { (year % 4 == 0 and year % 100 != 0) or year % 400 == 0 }
+pub fn is_leap(year: Int) -> Bool { year % 4 == 0 and (year % 100 != 0 or year % 400 == 0) }
 
 pub fn days_in_year(year: Int) -> Int {
   if is_leap(year) { 366 } else { 365 }

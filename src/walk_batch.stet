@@ -39,9 +39,10 @@ pub inline fn to_days(dates: Dates, start: NewYear) -> Converted {
   years = u8s(k => u8(lows[k] / year_unit))
   var leap_days = [u8(0); batch_size]
   for step in 0..Int(furthest) {
-    leap_day = u8(is_leap(start.year + step))
-    for k in 0..batch_size {
-      leap_days[k] +%= if years[k] > u8(step) { leap_day } else { 0 }
+    if is_leap(start.year + step) {
+      for k in 0..batch_size {
+        leap_days[k] +%= if years[k] > u8(step) { 1 } else { 0 }
+      }
     }
   }
 
