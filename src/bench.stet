@@ -3,12 +3,10 @@ import random
 import extra/timing
 import ./calendar { Date }
 import ./eras
-import ./eras_batch
 import ./lanes { batch_size }
 import ./methods { Method }
 import ./packed { Converted, Counts, Dates, PackedYear, ShortCount, batch_of }
-import ./tables_batch
-import ./walk_batch
+import ./walk
 
 // This is too many for the processor to learn the branches by heart.
 const sample_size = 16_384
@@ -48,37 +46,30 @@ fn sample_days(range: Range, size: Size) -> List<ShortCount> {
 type Sample {
   range: Range,
   method: Method,
-  dates: timing.Inputs<List<Dates>>,
-  days: timing.Inputs<List<Counts>>,
+  dates: List<Dates>,
+  counts: List<Counts>,
+  batches: timing.Inputs<Size>,
 }
 
 fn Sample.new(range: Range, method: Method) -> Sample {
   days = sample_days(range, if method is :walk { range.walk_sample_size } else { sample_size })
   counts = days.chunks(batch_size).map(batch => batch_of(k => batch[k]))
   dates = counts.map(batch => batch_of(k => packed.pack(eras.to_date(batch[k]))))
-  Sample {
-    range,
-    method,
-    dates: timing.inputs_with_size([dates], "date", all => all.size * batch_size),
-    days: timing.inputs_with_size([counts], "date", all => all.size * batch_size),
-  }
+  batches = timing.inputs_with_size([Size(counts.size)], "date", count => count * batch_size)
+  Sample { range, method, dates, counts, batches }
 }
 
-// Each method has loops of its own, so that choosing the method isn't part of the time.
-fn all_to_days(method: Method, batches: [Dates]) -> List<Converted> {
-  match method {
-    :walk => walk_batch.all_to_days(batches)
-    :tables => tables_batch.all_to_days(batches)
-    :eras => eras_batch.all_to_days(batches)
-  }
+// Room for the answers is made before the clock starts.
+fn room_for(batches: Size) -> List<Converted> { List.filled(batches, [i32(0); batch_size]) }
+
+fn Sample.to_days(self, take counts: List<Converted>) -> List<Converted> {
+  @method.all_to_days(@dates, walk.epoch, edit counts)
+  counts
 }
 
-fn all_to_dates(method: Method, batches: [Counts]) -> List<Converted> {
-  match method {
-    :walk => walk_batch.all_to_dates(batches)
-    :tables => tables_batch.all_to_dates(batches)
-    :eras => eras_batch.all_to_dates(batches)
-  }
+fn Sample.to_dates(self, take dates: List<Converted>) -> List<Converted> {
+  @method.all_to_dates(@counts, walk.epoch, edit dates)
+  dates
 }
 
 // Turns the times for a whole sample into times for one date.
@@ -94,9 +85,16 @@ fn per_date(case: timing.Case) -> timing.Case {
 pub fn measure(ranges: [Range], time_per_case: Duration) -> timing.Report {
   samples = ranges.flat_map(range => Method.all.map(method => Sample(range, method)))
   report = timing.run(timing.Options { time_per_case }, (edit bench) => {
-    for Sample { range, method, dates, days } in samples {
-      bench.time(case_name(range, :to_days, method), dates, all => all_to_days(method, all))
-      bench.time(case_name(range, :to_date, method), days, all => all_to_dates(method, all))
+    for sample in samples {
+      name = case_name(sample.range, :to_days, sample.method)
+      bench.time_with_setup(name, sample.batches, room_for, (take room) => sample.to_days(room))
+      other_name = case_name(sample.range, :to_date, sample.method)
+      bench.time_with_setup(
+        other_name,
+        sample.batches,
+        room_for,
+        (take room) => sample.to_dates(room),
+      )
     }
   })
 

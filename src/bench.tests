@@ -12,13 +12,11 @@ test "a sample covers its range evenly, out of order" {
 }
 
 test "the timed loops convert every date" {
-  method = each(Method.all)
-  range = each(Range.all)
-  days = sample_days(range, 2 * batch_size)
-  counts = days.chunks(batch_size).map(batch => batch_of(k => batch[k]))
-  dates = counts.map(batch => batch_of(k => packed.pack(eras.to_date(batch[k]))))
-  expect all_to_days(method, dates) == counts.map(batch => batch_of(k => i32(batch[k])))
-  expect all_to_dates(method, counts) == dates.map(batch => batch_of(k => i32(batch[k])))
+  sample = Sample(each(Range.all), each(Method.all))
+  counts = sample.counts.map(batch => batch_of(k => i32(batch[k])))
+  dates = sample.counts.map(batch => batch_of(k => i32(packed.pack(eras.to_date(batch[k])))))
+  expect sample.to_days(room_for(counts.size)) == counts
+  expect sample.to_dates(room_for(dates.size)) == dates
 }
 
 test "times are divided by the size of the sample" {

@@ -2,10 +2,13 @@
 //
 // The dates are counted off one by one, and each method has to turn a date into its count and that
 // count into the date. So the methods agree with each other, they round-trip, and no day is
-// skipped.
+// skipped. A year goes in batches, as the timed dates do, unless it's too far off to pack.
 import parallel
 import ./calendar { Date, DayCount, Year, days_in_month }
+import ./lanes { batch_size }
 import ./methods { Method }
+import ./packed { PackedYear }
+import ./quiz { AllReplies, Quiz, Replies, batches_in_year }
 import ./walk { NewYear }
 
 // Enough parts to keep every core busy until the end.
@@ -13,15 +16,16 @@ const max_parts = 256
 
 pub data Years { first: Year, last: Year } where first <= last
 
-// What a method gave for a date, and for that date's day count.
-pub data Answers { day_count: Int, date: Date }
+// What a method gave for a date, and for that date's day count, which may not be a date at all.
+pub data Answers { day_count: Int, date: Date? }
 
-pub data Mismatch { method: Method, expected: Answers, actual: Answers }
+pub data Mismatch { method: Method, date: Date, day_count: Int, actual: Answers }
 
 pub Mismatch is Shown {
   fn text(self) -> Text {
-    "{@expected.date} is day {@expected.day_count}, but the {@method.name} method turned that date "
-      + "into day {@actual.day_count}, and that day into {@actual.date}"
+    actual_date = if @actual.date is some(date) { "{date}" } else { "a date that doesn't exist" }
+    "{@date} is day {@day_count}, but the {@method.name} method turned that date "
+      + "into day {@actual.day_count}, and that day into {actual_date}"
   }
 }
 
@@ -29,15 +33,25 @@ pub Mismatch is Shown {
 data Part { start: NewYear, last: Year }
 
 // Returns how many dates were checked, or fails with the earliest one that was converted wrongly.
-pub fn check(years: Years) -> Int fails Mismatch { check_with(years, convert) }
+pub fn check(years: Years) -> Int fails Mismatch {
+  check_with(
+    years,
+    convert,
+    (questions, method, start, edit replies) => questions.ask(method, start, edit replies),
+  )
+}
 
 inline fn convert(method: Method, date: Date, day_count: DayCount, start: NewYear) -> Answers {
   Answers { day_count: method.to_days(date, start), date: method.to_date(day_count, start) }
 }
 
-// The real methods are never wrong, so tests pass their own `answer`.
-fn check_with(years: Years, answer: pure fn(Method, Date, DayCount, NewYear) -> Answers) -> Int {
-  parallel.map(split(years), part => check_part(part, answer)).sum()
+// The real methods are never wrong, so tests pass their own answers.
+fn check_with(
+  years: Years,
+  answer: pure fn(Method, Date, DayCount, NewYear) -> Answers,
+  ask: pure fn(Quiz, Method, NewYear, edit Replies),
+) -> Int {
+  parallel.map(split(years), part => check_part(part, answer, ask)).sum()
 }
 
 fn split(years: Years) -> List<Part> {
@@ -53,22 +67,70 @@ fn split(years: Years) -> List<Part> {
 
 // The walk moves along with the year. Setting out from 1970 for each date would make the time grow
 // with the square of the range.
-fn check_part(part: Part, answer: pure fn(Method, Date, DayCount, NewYear) -> Answers) -> Int {
+fn check_part(
+  part: Part,
+  answer: pure fn(Method, Date, DayCount, NewYear) -> Answers,
+  ask: pure fn(Quiz, Method, NewYear, edit Replies),
+) -> Int {
   var start = part.start, day_count = part.start.day_count
+  var questions = Quiz {}, all_replies: AllReplies = [Replies {}; 3]
   for year in part.start.year..=part.last {
     start = start.walk_to(year)
-    for month in 1..=12 {
-      for day in 1..=days_in_month(year, month) {
-        expected = Answers { day_count, date: Date(year, month, day) }
-        for method in Method.all {
-          actual = answer(method, expected.date, day_count, start)
-          if actual != expected { fail Mismatch { method, expected, actual } }
-        }
-
-        day_count += 1
-      }
+    if PackedYear.of(year) is some(packed_year) {
+      questions.set_year(packed_year, day_count)
+      for i, method in Method.all { ask(questions, method, start, edit all_replies[i]) }
+      if not questions.is_passed(all_replies) { fail earliest_mismatch(questions, all_replies) }
+      day_count = questions.last_count() + 1
+    } else {
+      day_count = check_singly(start, day_count, answer)
     }
   }
 
   day_count - part.start.day_count
+}
+
+// Checks one year, whose first day should have this count. Returns the next year's first count.
+fn check_singly(
+  start: NewYear,
+  first_count: Int,
+  answer: pure fn(Method, Date, DayCount, NewYear) -> Answers,
+) -> Int {
+  var day_count = first_count
+  for month in 1..=12 {
+    for day in 1..=days_in_month(start.year, month) {
+      date = Date(start.year, month, day)
+      for method in Method.all {
+        actual = answer(method, date, day_count, start)
+        if actual != (Answers { day_count, date }) {
+          fail Mismatch { method, date, day_count, actual }
+        }
+      }
+
+      day_count += 1
+    }
+  }
+
+  day_count
+}
+
+fn earliest_mismatch(questions: Quiz, all_replies: AllReplies) -> Mismatch {
+  for batch in 0..batches_in_year {
+    for k in 0..batch_size {
+      date = packed.unpack(questions.dates[batch][k]) else panic("a quiz holds only real dates")
+      day_count = questions.counts[batch][k]
+      for i, method in Method.all {
+        replies = all_replies[i]
+        actual = Answers {
+          day_count: replies.counts[batch][k],
+          date: packed.unpack(replies.dates[batch][k]),
+        }
+
+        if actual != (Answers { day_count, date }) {
+          return Mismatch { method, date, day_count, actual }
+        }
+      }
+    }
+  }
+
+  panic("some answer is wrong")
 }

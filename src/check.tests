@@ -1,11 +1,57 @@
 import ./eras
+import ./packed { month_unit, year_unit }
 
-// Checks the years with one method giving `wrong` as its answers for one day.
-fn check_with_fault(years: Years, faulty: Method, day: DayCount, wrong: Answers) -> Int {
-  check_with(years, (method, date, day_count, start) => {
-    if method == faulty and day_count == day { return wrong }
-    convert(method, date, day_count, start)
-  })
+// For one day, one method's count is off by count_error, and its date has this month and day.
+data Fault { method: Method, day: DayCount, count_error: Int, month: Int, day_of_month: Int }
+
+fn check_with_faults(years: Years, faults: [Fault]) -> Int {
+  check_with(
+    years,
+    (method, date, day_count, start) => {
+      fault = faults.first_where(one => one.method == method and one.day == day_count)
+        else return convert(method, date, day_count, start)
+
+      fault.answers()
+    },
+    (asked, method, start, edit answers) => {
+      asked.ask(method, start, edit answers)
+      for fault in faults {
+        for at in 0..batches_in_year * batch_size {
+          (batch, k) = (at / batch_size, at % batch_size)
+          if fault.method != method or asked.counts[batch][k] != fault.day { continue }
+          answers.counts[batch][k] += i32(fault.count_error)
+          answers.dates[batch][k] =
+            i32(year_unit * start.year + month_unit * fault.month + fault.day_of_month)
+        }
+      }
+    },
+  )
+}
+
+fn Fault.answers(self) -> Answers {
+  year = eras.to_date(@day).year
+  is_real = 1 <= @month <= 12 and 1 <= @day_of_month <= days_in_month(year, @month)
+  date: Date? = if is_real { Date(year, @month, @day_of_month) } else { none }
+  Answers { day_count: @day + @count_error, date }
+}
+
+fn Fault.mismatch(self) -> Mismatch {
+  Mismatch { method: @method, date: eras.to_date(@day), day_count: @day, actual: @answers() }
+}
+
+fn wrong_count(method: Method, day: DayCount) -> Fault {
+  date = eras.to_date(day)
+  Fault { method, day, count_error: 1, month: date.month, day_of_month: date.day }
+}
+
+fn wrong_date(method: Method, day: DayCount, shown_day: DayCount) -> Fault {
+  date = eras.to_date(shown_day)
+  Fault { method, day, count_error: 0, month: date.month, day_of_month: date.day }
+}
+
+fn mismatch_in(years: Years, faults: [Fault]) -> Mismatch {
+  _ = check_with_faults(years, faults) catch mismatch { return mismatch }
+  panic("the wrong answer was accepted")
 }
 
 test "it counts the dates" {
@@ -27,36 +73,50 @@ test "the parts hold each year once, in order" (first: i16, extra_years: u16) {
   expect next == years.last + 1
 }
 
+test "it counts the dates where batches give way to single dates" {
+  expect check(Years { first: packed.max_year - 3, last: packed.max_year + 4 }) == 2 * 1461
+  expect check(Years { first: packed.min_year - 4, last: packed.min_year + 3 }) == 2 * 1461
+}
+
+// The years around the second of these are too far off to pack.
+const middle_years: List<Year> = [0, packed.max_year + 400]
+
 test "a wrong count or date is caught, from any method, on any day" (
   method: Method,
   position: u16,
   is_count_wrong: Bool,
 ) {
-  years = Years { first: -1, last: 1 }
-  day = eras.to_days(Date(-1, 1, 1)) + each(0, 1095, Int(position) % 1096)
-  expected = Answers { day_count: day, date: eras.to_date(day) }
-  actual = if is_count_wrong {
-    Answers { ..expected, day_count: day + 1 }
-  } else {
-    Answers { ..expected, date: eras.to_date(day + 1) }
-  }
+  middle = each(middle_years)
+  day = eras.to_days(Date(middle - 1, 1, 1)) + each(0, 1095, Int(position) % 1096)
+  fault = if is_count_wrong { wrong_count(method, day) } else { wrong_date(method, day, day + 1) }
+  expect mismatch_in(Years { first: middle - 1, last: middle + 1 }, [fault]) == fault.mismatch()
+}
 
-  _ = check_with_fault(years, method, day, actual) catch mismatch {
-    expect mismatch == Mismatch { method, expected, actual }
-    return
-  }
+test "an answer that's no date is caught" {
+  fault = Fault { method: each(Method.all), day: 59, count_error: 0, month: 2, day_of_month: 29 }
+  expect mismatch_in(Years { first: 1970, last: 1970 }, [fault]).actual.date is none
+}
 
-  panic("the wrong answer was accepted")
+test "the earliest wrong answer is the one that's reported" {
+  middle = each(middle_years)
+  day = eras.to_days(Date(middle, 1, 2))
+  earliest = wrong_date(:eras, day, day + 1)
+  later = wrong_count(:walk, day + each(1, 100, 400))
+  expect mismatch_in(Years { first: middle, last: middle + 1 }, [later, earliest])
+    == earliest.mismatch()
 }
 
 test "a mismatch says what was expected and what came" {
   mismatch = Mismatch {
     method: :tables,
-    expected: Answers { day_count: 0, date: Date(1970, 1, 1) },
+    date: Date(1970, 1, 1),
+    day_count: 0,
     actual: Answers { day_count: 1, date: Date(1969, 12, 31) },
   }
 
-  expect "{mismatch}"
-    == "1970-01-01 is day 0, but the tables method turned that date into day 1, and that day into "
-      + "1969-12-31"
+  start =
+    "1970-01-01 is day 0, but the tables method turned that date into day 1, and that day into "
+  expect "{mismatch}" == start + "1969-12-31"
+  no_date = Mismatch { ..mismatch, actual: Answers { day_count: 1, date: none } }
+  expect "{no_date}" == start + "a date that doesn't exist"
 }

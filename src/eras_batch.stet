@@ -5,7 +5,7 @@ import ./lanes { high_half, i32s, low_halves, u16s, u32s }
 import ./march
 import ./packed { Converted, Counts, Dates, month_unit, year_unit }
 
-pub inline fn to_days(dates: Dates) -> Converted {
+inline fn to_days(dates: Dates) -> Converted {
   shifted = march.shifted(dates)
   years = u32s(k => shifted[k] / year_unit)
   highs = u16s(k => u16(shifted[k] >> 16))
@@ -31,7 +31,7 @@ inline fn day_of_year(low: u16) -> u16 {
   (if month >= 14 { line - 32 * 122 } else { line }) / 32 + low % month_unit
 }
 
-pub inline fn to_dates(counts: Counts) -> Converted {
+inline fn to_dates(counts: Counts) -> Converted {
   (centuries, days) = march.split(counts)
   march.join(centuries, u16s(k => date_in_century(days[k])))
 }
@@ -49,6 +49,14 @@ inline fn date_in_century(day: u16) -> u16 {
   year_unit *% year +% day_in_year +% (45 * month + skipped) / 32
 }
 
-pub simd fn all_to_days(batches: [Dates]) -> List<Converted> { batches.map(to_days) }
+pub simd fn all_to_days(dates: [Dates], edit counts: [Converted]) {
+  proved require counts.size == dates.size
 
-pub simd fn all_to_dates(batches: [Counts]) -> List<Converted> { batches.map(to_dates) }
+  for i in 0..dates.size { counts[i] = to_days(dates[i]) }
+}
+
+pub simd fn all_to_dates(counts: [Counts], edit dates: [Converted]) {
+  proved require dates.size == counts.size
+
+  for i in 0..counts.size { dates[i] = to_dates(counts[i]) }
+}

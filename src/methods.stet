@@ -36,22 +36,22 @@ pub inline fn Method.to_date(self, day_count: DayCount, start: NewYear) -> Date 
   }
 }
 
-pub inline fn Method.batch_to_days(self, dates: Dates, start: NewYear) -> Converted {
-  proved require packed.min_year <= start.year <= packed.max_year
+pub fn Method.all_to_days(self, dates: [Dates], start: NewYear, edit counts: [Converted]) {
+  require counts.size == dates.size, packed.min_year <= start.year <= packed.max_year
 
   match self {
-    :walk => walk_batch.to_days(dates, start)
-    :tables => tables_batch.to_days(dates)
-    :eras => eras_batch.to_days(dates)
+    :walk => walk_batch.all_to_days(dates, start, edit counts)
+    :tables => tables_batch.all_to_days(dates, edit counts)
+    :eras => eras_batch.all_to_days(dates, edit counts)
   }
 }
 
-pub inline fn Method.batch_to_dates(self, counts: Counts, start: NewYear) -> Converted {
-  proved require packed.min_year <= start.year <= packed.max_year
+pub fn Method.all_to_dates(self, counts: [Counts], start: NewYear, edit dates: [Converted]) {
+  require dates.size == counts.size, packed.min_year <= start.year <= packed.max_year
 
   match self {
-    :walk => walk_batch.to_dates(counts, start)
-    :tables => tables_batch.to_dates(counts)
-    :eras => eras_batch.to_dates(counts)
+    :walk => walk_batch.all_to_dates(counts, start, edit dates)
+    :tables => tables_batch.all_to_dates(counts, edit dates)
+    :eras => eras_batch.all_to_dates(counts, edit dates)
   }
 }

@@ -6,27 +6,28 @@ import ./lanes { batch_size }
 import ./packed { ShortCount, batch_of }
 import ./walk
 
-const first_count = eras.to_days(Date(packed.min_year, 1, 1))
-const last_count = eras.to_days(Date(packed.max_year, 12, 31))
+fn expect_answers(method: Method, dates: Dates, counts: Counts, start: NewYear) {
+  var answers = [[i32(0); batch_size]]
+  method.all_to_days([dates], start, edit answers)
+  expect answers[0] == batch_of(k => i32(counts[k]))
+  method.all_to_dates([counts], start, edit answers)
+  expect answers[0] == batch_of(k => i32(dates[k]))
+}
 
 fn expect_match(method: Method, counts: Counts, start: NewYear) {
-  dates = batch_of(k => packed.pack(eras.to_date(counts[k])))
-  expect method.batch_to_days(dates, start) == batch_of(k => i32(counts[k]))
-  expect method.batch_to_dates(counts, start) == batch_of(k => i32(dates[k]))
+  expect_answers(method, batch_of(k => packed.pack(eras.to_date(counts[k]))), counts, start)
 }
 
 test "known dates, in one batch" {
-  method = each(Method.all)
   dates = batch_of(k => packed.pack(known[k % known.size].0))
   counts = batch_of(k => ShortCount(known[k % known.size].1))
-  expect method.batch_to_days(dates, walk.epoch) == batch_of(k => i32(counts[k]))
-  expect method.batch_to_dates(counts, walk.epoch) == batch_of(k => i32(dates[k]))
+  expect_answers(each(Method.all), dates, counts, walk.epoch)
 }
 
 test "every day of the first and last packed eras, and of one around year zero" {
   method = each(Method.all)
   days = days_in_era.round_up(batch_size)
-  first = each(first_count, -800_000, last_count + 1 - days)
+  first = each(packed.min_count, -800_000, packed.max_count + 1 - days)
   var start = walk.epoch
   for day in first..first + days by batch_size {
     start = start.walk_to_day(day)

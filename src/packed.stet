@@ -15,7 +15,10 @@ pub type PackedYear = Int where min_year <= it <= max_year
 pub type PackedDate = i32 where year_unit * min_year <= it < year_unit * (max_year + 1)
 
 // The day counts of those years.
-pub type ShortCount = i32 where -1_461_689_528 <= it <= 1_460_250_837
+pub const min_count = -1_461_689_528
+pub const max_count = 1_460_250_837
+
+pub type ShortCount = i32 where min_count <= it <= max_count
 
 pub type Dates = [PackedDate; batch_size]
 pub type Counts = [ShortCount; batch_size]

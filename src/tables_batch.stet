@@ -62,7 +62,7 @@ fn make_slices() -> Slices {
   made
 }
 
-pub inline fn to_days(dates: Dates) -> Converted {
+inline fn to_days(dates: Dates) -> Converted {
   shifted = march.shifted(dates)
   years = u32s(k => shifted[k] / year_unit)
   highs = u16s(k => u16(shifted[k] >> 16))
@@ -78,7 +78,7 @@ pub inline fn to_days(dates: Dates) -> Converted {
   i32s(k => i32.wrap(365 * years[k] + 97 * u32(eras[k]) + u32(days[k]) -% march.epoch_day))
 }
 
-pub inline fn to_dates(counts: Counts) -> Converted {
+inline fn to_dates(counts: Counts) -> Converted {
   (centuries, days) = march.split(counts)
   march.join(centuries, u16s(k => date_in_century(days[k] -% 1)))
 }
@@ -91,6 +91,14 @@ inline fn date_in_century(day: u16) -> u16 {
   4 * year_unit *% cycle +% day_of_cycle +% step
 }
 
-pub simd fn all_to_days(batches: [Dates]) -> List<Converted> { batches.map(to_days) }
+pub simd fn all_to_days(dates: [Dates], edit counts: [Converted]) {
+  proved require counts.size == dates.size
 
-pub simd fn all_to_dates(batches: [Counts]) -> List<Converted> { batches.map(to_dates) }
+  for i in 0..dates.size { counts[i] = to_days(dates[i]) }
+}
+
+pub simd fn all_to_dates(counts: [Counts], edit dates: [Converted]) {
+  proved require dates.size == counts.size
+
+  for i in 0..counts.size { dates[i] = to_dates(counts[i]) }
+}

@@ -3,6 +3,7 @@
 // each stops at its own. Otherwise they go one after another, in strides. All then walk the months.
 must not panic
 
+import hint
 import ./calendar { Month, days_in_month, days_in_year, is_leap }
 import ./lanes { batch_size, i32s, low_halves, u16s, u32s, u8s }
 import ./packed { Converted, Counts, Dates, month_unit, year_unit }
@@ -22,41 +23,47 @@ inline fn largest(row: [u32; batch_size]) -> u32 {
   most
 }
 
-pub inline fn to_days(dates: Dates, start: NewYear) -> Converted {
-  proved require packed.min_year <= start.year <= packed.max_year
+pub simd fn all_to_days(dates: [Dates], start: NewYear, edit counts: [Converted]) {
+  proved require counts.size == dates.size, packed.min_year <= start.year <= packed.max_year
 
   // This makes March month 0, and January and February 14 and 15. It wraps for an earlier date.
   origin = u32.wrap(year_unit * (start.year - 1) + 3 * month_unit)
-  offsets = u32s(k => u32.wrap(dates[k]) -% origin)
-  lows = low_halves(offsets)
-  days_into_year = days_from_march(lows)
-  furthest = largest(offsets) / year_unit
-  if furthest >= near_years {
-    marches = far_marches(dates, start)
-    return i32s(k => marches[k] +% i32(days_into_year[k]) -% 1)
+  for i in 0..dates.size {
+    offsets = u32s(k => u32.wrap(dates[i][k]) -% origin)
+    furthest = largest(offsets) / year_unit
+    if furthest < near_years {
+      counts[i] = near_to_days(low_halves(offsets), furthest, start)
+    } else {
+      far_to_days(dates[i], start, edit counts[i])
+    }
   }
+}
 
-  years = u8s(k => u8(lows[k] / year_unit))
+inline fn near_to_days(offsets: [u16; batch_size], furthest: u32, start: NewYear) -> Converted {
+  years = u8s(k => u8(offsets[k] / year_unit))
   var leap_days = [u8(0); batch_size]
   for step in 0..Int(furthest) {
     if is_leap(start.year + step) {
       for k in 0..batch_size {
-        leap_days[k] +%= if years[k] > u8(step) { 1 } else { 0 }
+        leap_days[k] = if years[k] > u8.wrap(step) { leap_days[k] +% 1 } else { leap_days[k] }
       }
     }
   }
 
-  days = u16s(k => 365 * (lows[k] / year_unit) + u16(leap_days[k]) + days_into_year[k])
+  days_into_year = days_from_march(offsets)
+  days = u16s(k => 365 * (offsets[k] / year_unit) + u16(leap_days[k]) + days_into_year[k])
   eve = i32.wrap(start.day_count - days_from_march_to_january - 1)
   i32s(k => eve +% i32(days[k]))
 }
 
-// Returns the day count of the latest March 1, for each date.
-fn far_marches(dates: Dates, start: NewYear) -> Converted {
-  i32s(k => {
-    next_year = packed.year_of(dates[k] - 3 * month_unit) + 1
-    i32.wrap(start.walk_to(next_year).day_count - days_from_march_to_january)
-  })
+simd fn far_to_days(dates: Dates, start: NewYear, edit counts: Converted) {
+  hint.no_inline()
+  shifted = u32s(k => u32.wrap(dates[k] - 3 * month_unit))
+  days_into_year = days_from_march(low_halves(shifted))
+  for k in 0..batch_size {
+    new_year = start.walk_to(packed.year_of(dates[k] - 3 * month_unit) + 1)
+    counts[k] = i32.wrap(new_year.day_count - days_from_march_to_january + days_into_year[k] - 1)
+  }
 }
 
 // Walks the months, and returns each date's day of the year, from 1. Only the days past a month's
@@ -75,44 +82,52 @@ inline fn days_from_march(lows: [u16; batch_size]) -> [u16; batch_size] {
   u16s(k => 28 * u16(months[k]) + u16(extra_days[k]) + lows[k] % month_unit)
 }
 
-pub inline fn to_dates(counts: Counts, start: NewYear) -> Converted {
-  proved require packed.min_year <= start.year <= packed.max_year
+pub simd fn all_to_dates(counts: [Counts], start: NewYear, edit dates: [Converted]) {
+  proved require dates.size == counts.size, packed.min_year <= start.year <= packed.max_year
 
   // This wraps for an earlier day.
   origin = u32.wrap(start.day_count - days_from_march_to_january)
-  offsets = u32s(k => u32.wrap(counts[k]) -% origin)
-  furthest = largest(offsets)
-  if furthest >= 365 * near_years {
-    far = far_years(counts, start)
-    parts = walk_months(u16s(k => u16.wrap(far[k]) % year_unit))
-    return i32s(k => (far[k] & -year_unit) +% i32(parts[k]))
+  for i in 0..counts.size {
+    offsets = u32s(k => u32.wrap(counts[i][k]) -% origin)
+    furthest = largest(offsets)
+    if furthest < 365 * near_years {
+      dates[i] = near_to_dates(low_halves(offsets), furthest, start)
+    } else {
+      far_to_dates(counts[i], start, edit dates[i])
+    }
   }
+}
 
+inline fn near_to_dates(offsets: [u16; batch_size], furthest: u32, start: NewYear) -> Converted {
   // A shift turns an offset into 512 * the years that were passed + the days that are left.
-  lows = low_halves(offsets)
   var shifts = [u16(0); batch_size], year = start.year, walked = days_in_year(year)
   while walked <= furthest {
     year += 1
     (passed, shift) = (u16.wrap(walked), u16.wrap(year_unit * (year - start.year) - walked))
     for k in 0..batch_size {
-      shifts[k] = if lows[k] >= passed { shift } else { shifts[k] }
+      shifts[k] = if offsets[k] >= passed { shift } else { shifts[k] }
     }
 
     walked += days_in_year(year)
   }
 
-  parts = walk_months(u16s(k => lows[k] +% shifts[k]))
+  parts = walk_months(u16s(k => offsets[k] +% shifts[k]))
   first_year = i32.wrap(year_unit * (start.year - 1))
   i32s(k => first_year +% i32(parts[k]))
 }
 
-// Returns 512 * year + the days since March 1, for each count.
-fn far_years(counts: Counts, start: NewYear) -> Converted {
-  i32s(k => {
+simd fn far_to_dates(counts: Counts, start: NewYear, edit dates: Converted) {
+  hint.no_inline()
+  var days = [u16(0); batch_size]
+  for k in 0..batch_size {
     later = Int(counts[k]) + days_from_march_to_january
     new_year = start.walk_to_day(later)
-    i32.wrap(year_unit * (new_year.year - 1) + later - new_year.day_count)
-  })
+    dates[k] = i32.wrap(year_unit * (new_year.year - 1))
+    days[k] = u16.wrap(later - new_year.day_count)
+  }
+
+  parts = walk_months(days)
+  for k in 0..batch_size { dates[k] +%= i32(parts[k]) }
 }
 
 // Turns 512 * year + the days since March 1 into a packed date.
@@ -135,12 +150,4 @@ inline fn walk_months(days: [u16; batch_size]) -> [u16; batch_size] {
   }
 
   u16s(k => days[k] +% shifts[k])
-}
-
-pub simd fn all_to_days(batches: [Dates]) -> List<Converted> {
-  batches.map(dates => to_days(dates, walk.epoch))
-}
-
-pub simd fn all_to_dates(batches: [Counts]) -> List<Converted> {
-  batches.map(counts => to_dates(counts, walk.epoch))
 }
