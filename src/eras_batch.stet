@@ -31,11 +31,6 @@ inline fn day_of_year(low: u16) -> u16 {
   (if month >= 14 { line - 32 * 122 } else { line }) / 32 + low % month_unit
 }
 
-inline fn to_dates(counts: Counts) -> Converted {
-  (centuries, days) = march.split(counts)
-  march.join(centuries, u16s(k => date_in_century(days[k])))
-}
-
 // Days count from 1 here, and so do months, from March.
 inline fn date_in_century(day: u16) -> u16 {
   // Without the leap days, every year has 365. The factor is 2^24 / 365, rounded down.
@@ -58,5 +53,5 @@ pub simd fn all_to_days(dates: [Dates], edit counts: [Converted]) {
 pub simd fn all_to_dates(counts: [Counts], edit dates: [Converted]) {
   proved require dates.size == counts.size
 
-  for i in 0..counts.size { dates[i] = to_dates(counts[i]) }
+  march.all_to_dates(counts, edit dates, date_in_century)
 }

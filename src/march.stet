@@ -19,8 +19,30 @@ const shift = year_unit * years_before_zero - 3 * month_unit
 // and 15.
 pub inline fn shifted(dates: Dates) -> [u32; batch_size] { u32s(k => u32(Int(dates[k]) + shift)) }
 
+// `date_in_century` takes a day of a century, from 1, and packs its date with a year from 0 to 100.
+pub inline fn all_to_dates(
+  counts: [Counts],
+  edit dates: [Converted],
+  date_in_century: fn(u16) -> u16,
+) {
+  proved require dates.size == counts.size
+
+  // Each batch is split a pass early, so the processor has two short chains of work to overlap.
+  if counts.is_empty() { return }
+  first = split(counts[0])
+  var centuries = first.0, days = first.1
+  for i in 1..counts.size {
+    (next_centuries, next_days) = split(counts[i])
+    dates[i - 1] = join(centuries, u16s(k => date_in_century(days[k])))
+    centuries = next_centuries
+    days = next_days
+  }
+
+  dates[counts.size - 1] = join(centuries, u16s(k => date_in_century(days[k])))
+}
+
 // Returns each day's century, and its day in that century, from 1.
-pub inline fn split(counts: Counts) -> ([u32; batch_size], [u16; batch_size]) {
+inline fn split(counts: Counts) -> ([u32; batch_size], [u16; batch_size]) {
   days = u32s(k => u32(Int(counts[k]) + epoch_day))
 
   // The factor is 2^47 / 36,524.25, rounded down.
@@ -31,7 +53,7 @@ pub inline fn split(counts: Counts) -> ([u32; batch_size], [u16; batch_size]) {
 }
 
 // Takes packed dates whose years are counted from the start of their centuries.
-pub inline fn join(centuries: [u32; batch_size], parts: [u16; batch_size]) -> Converted {
+inline fn join(centuries: [u32; batch_size], parts: [u16; batch_size]) -> Converted {
   dates = u32s(k => 100 * year_unit *% centuries[k] +% u32(parts[k]))
   i32s(k => i32.wrap(dates[k] -% year_unit * years_before_zero))
 }

@@ -78,13 +78,8 @@ inline fn to_days(dates: Dates) -> Converted {
   i32s(k => i32.wrap(365 * years[k] + 97 * u32(eras[k]) + u32(days[k]) -% march.epoch_day))
 }
 
-inline fn to_dates(counts: Counts) -> Converted {
-  (centuries, days) = march.split(counts)
-  march.join(centuries, u16s(k => date_in_century(days[k] -% 1)))
-}
-
 inline fn date_in_century(day: u16) -> u16 {
-  (cycle, day_of_cycle) = (day / days_in_cycle, day % days_in_cycle)
+  (cycle, day_of_cycle) = ((day -% 1) / days_in_cycle, (day -% 1) % days_in_cycle)
   slice = day_of_cycle / slice_size
   (before, after) = (slices.steps_before[slice], slices.steps_after[slice])
   step = if day_of_cycle < slices.turns[slice] { before } else { after }
@@ -100,5 +95,5 @@ pub simd fn all_to_days(dates: [Dates], edit counts: [Converted]) {
 pub simd fn all_to_dates(counts: [Counts], edit dates: [Converted]) {
   proved require dates.size == counts.size
 
-  for i in 0..counts.size { dates[i] = to_dates(counts[i]) }
+  march.all_to_dates(counts, edit dates, date_in_century)
 }
