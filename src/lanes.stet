@@ -28,3 +28,9 @@ pub inline fn low_halves(row: [u32; batch_size]) -> [u16; batch_size] {
 }
 
 pub inline fn high_half(a: u16, b: u16) -> u16 { u16((u32(a) * u32(b)) >> 16) }
+
+pub inline fn largest(row: [u32; batch_size]) -> u32 {
+  var most: u32 = 0
+  for k in 0..batch_size { most = max(most, row[k]) }
+  most
+}

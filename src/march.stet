@@ -25,7 +25,7 @@ pub inline fn all_to_dates(
   edit dates: [Converted],
   date_in_century: fn(u16) -> u16,
 ) {
-  proved require dates.size == counts.size
+  require dates.size == counts.size
 
   // Each batch is split a pass early, so the processor has two short chains of work to overlap.
   if counts.is_empty() { return }

@@ -87,13 +87,13 @@ inline fn date_in_century(day: u16) -> u16 {
 }
 
 pub simd fn all_to_days(dates: [Dates], edit counts: [Converted]) {
-  proved require counts.size == dates.size
+  require counts.size == dates.size
 
   for i in 0..dates.size { counts[i] = to_days(dates[i]) }
 }
 
 pub simd fn all_to_dates(counts: [Counts], edit dates: [Converted]) {
-  proved require dates.size == counts.size
+  require dates.size == counts.size
 
   march.all_to_dates(counts, edit dates, date_in_century)
 }
