@@ -45,31 +45,56 @@ fn sample_days(range: Range, size: Size) -> List<ShortCount> {
 // One batch is too quick to time, so each timed call converts a whole sample.
 type Sample {
   range: Range,
-  method: Method,
+  methods: List<Method>,
   dates: List<Dates>,
   counts: List<Counts>,
   batches: timing.Inputs<Size>,
 }
 
-fn Sample.new(range: Range, method: Method) -> Sample {
-  days = sample_days(range, if method is :walk { range.walk_sample_size } else { sample_size })
-  counts = days.chunks(batch_size).map(batch => batch_of(k => batch[k]))
-  dates = counts.map(batch => batch_of(k => packed.pack(eras.to_date(batch[k]))))
-  batches = timing.inputs_with_size([Size(counts.size)], "date", count => count * batch_size)
-  Sample { range, method, dates, counts, batches }
+fn Range.sample_size_for(self, method: Method) -> Size {
+  if method is :walk { @walk_sample_size } else { sample_size }
+}
+
+// Methods that get the same days share one sample.
+fn samples_of(range: Range) -> List<Sample> {
+  Method.all.chunks_by(method => range.sample_size_for(method)).map(methods => {
+    days = sample_days(range, range.sample_size_for(methods[0]))
+    counts = List.filled_by(days.size / batch_size, i => batch_of(k => days[i * batch_size + k]))
+    dates = counts.map(batch => batch_of(k => packed.pack(eras.to_date(batch[k]))))
+    batches = timing.inputs_with_size([Size(counts.size)], "date", count => count * batch_size)
+    Sample { range, methods, dates, counts, batches }
+  })
 }
 
 // Room for the answers is made before the clock starts.
 fn room_for(batches: Size) -> List<Converted> { List.filled(batches, [i32(0); batch_size]) }
 
-fn Sample.to_days(self, take counts: List<Converted>) -> List<Converted> {
-  @method.all_to_days(@dates, walk.epoch, edit counts)
-  counts
+fn Sample.convert(
+  self,
+  method: Method,
+  direction: Direction,
+  take room: List<Converted>,
+) -> List<Converted> {
+  match direction {
+    :to_days => method.all_to_days(@dates, walk.epoch, edit room)
+    :to_date => method.all_to_dates(@counts, walk.epoch, edit room)
+  }
+
+  room
 }
 
-fn Sample.to_dates(self, take dates: List<Converted>) -> List<Converted> {
-  @method.all_to_dates(@counts, walk.epoch, edit dates)
-  dates
+fn Sample.time(self, edit bench: timing.Bench) {
+  for method in @methods {
+    for direction in Direction.all {
+      name = case_name(@range, direction, method)
+      bench.time_with_setup(
+        name,
+        @batches,
+        room_for,
+        (take room) => @convert(method, direction, room),
+      )
+    }
+  }
 }
 
 // Turns the times for a whole sample into times for one date.
@@ -83,19 +108,9 @@ fn per_date(case: timing.Case) -> timing.Case {
 
 // Returns a case for each range, direction and method, in nanoseconds per date.
 pub fn measure(ranges: [Range], time_per_case: Duration) -> timing.Report {
-  samples = ranges.flat_map(range => Method.all.map(method => Sample(range, method)))
+  samples = ranges.flat_map(samples_of)
   report = timing.run(timing.Options { time_per_case }, (edit bench) => {
-    for sample in samples {
-      name = case_name(sample.range, :to_days, sample.method)
-      bench.time_with_setup(name, sample.batches, room_for, (take room) => sample.to_days(room))
-      other_name = case_name(sample.range, :to_date, sample.method)
-      bench.time_with_setup(
-        other_name,
-        sample.batches,
-        room_for,
-        (take room) => sample.to_dates(room),
-      )
-    }
+    for sample in samples { sample.time(edit bench) }
   })
 
   timing.Report { cases: report.cases.map(per_date) }

@@ -12,11 +12,18 @@ test "a sample covers its range evenly, out of order" {
 }
 
 test "the timed loops convert every date" {
-  sample = Sample(each(Range.all), each(Method.all))
-  counts = sample.counts.map(batch => batch_of(k => i32(batch[k])))
-  dates = sample.counts.map(batch => batch_of(k => i32(packed.pack(eras.to_date(batch[k])))))
-  expect sample.to_days(room_for(counts.size)) == counts
-  expect sample.to_dates(room_for(dates.size)) == dates
+  range = each(Range.all)
+  samples = samples_of(range)
+  expect samples.flat_map(sample => sample.methods) == Method.all
+  for sample in samples {
+    counts = sample.counts.map(batch => batch_of(k => i32(batch[k])))
+    dates = sample.counts.map(batch => batch_of(k => i32(packed.pack(eras.to_date(batch[k])))))
+    for method in sample.methods {
+      expect counts.size * batch_size == range.sample_size_for(method)
+      expect sample.convert(method, :to_days, room_for(counts.size)) == counts
+      expect sample.convert(method, :to_date, room_for(dates.size)) == dates
+    }
+  }
 }
 
 test "times are divided by the size of the sample" {
