@@ -15,7 +15,8 @@ const rows = 4
 const stride = rows * lanes
 
 // A lane counts its leap days in a byte, so they're added up after this many years.
-const longest_leg = 255 * stride
+const max_strides = 255
+const longest_leg = max_strides * stride
 
 type Rows = [[u8; lanes]; rows]
 
@@ -32,11 +33,32 @@ fn offsets_modulo(divisor: Int) -> Rows {
   remainders
 }
 
+// A lane's year is a multiple of 25 when its key is the same as its stride's. These are the keys of
+// strides that follow each other. Vectors load one more quickly than they could be sent it.
+const stride_keys: [u8; 25 + max_strides] = make_stride_keys()
+
+fn make_stride_keys() -> [u8; 25 + max_strides] {
+  var keys = [u8(0); 25 + max_strides]
+  for i in 0..keys.size { keys[i] = u8((-stride * i).floor_mod(25)) }
+  keys
+}
+
+// The two sides give the same answer, but use different parts of the processor.
+inline fn leap_day(row: Int, is_fourth: u8, key: u8, stride_key: u8) -> u8 {
+  if row < rows / 2 {
+    min(key ^ stride_key, is_fourth)
+  } else if key != stride_key {
+    is_fourth
+  } else {
+    0
+  }
+}
+
 // Counts the leap years in from..from + years.
 inline fn leap_days_in_leg(from: Year, years: Int) -> Int {
-  proved require 0 <= years <= longest_leg
+  require 0 <= years <= longest_leg
 
-  // A lane's year is a multiple of 25 when its key is the stride's. 25 is no stride's key.
+  // A multiple of 16 gets the key 25, which no stride has.
   phase = u8(from.floor_mod(16))
   var fourths = [u8(0); lanes], keys = offsets_by_25
   for k in 0..lanes {
@@ -49,23 +71,25 @@ inline fn leap_days_in_leg(from: Year, years: Int) -> Int {
     }
   }
 
-  var leap_days = [[u8(0); lanes]; rows], key = u8((-from).floor_mod(25))
-  for _ in 0..years / stride {
+  // 21 strides come to one year more than a multiple of 25.
+  first = (21 * from).floor_mod(25)
+  strides = years / stride
+  var leap_days = [[u8(0); lanes]; rows]
+  for i in 0..strides {
+    stride_key = stride_keys[first + i]
     for row in 0..rows {
       for k in 0..lanes {
-        leap_days[row][k] +%= if keys[row][k] != key { fourths[k] } else { 0 }
+        leap_days[row][k] +%= leap_day(row, fourths[k], keys[row][k], stride_key)
       }
     }
-
-    key = if key >= stride % 25 { key - stride % 25 } else { key + (25 - stride % 25) }
   }
 
   // The last stride is cut short.
-  years_left = u8(years % stride)
+  (years_left, last_key) = (u8(years % stride), stride_keys[first + strides])
   for row in 0..rows {
     for k in 0..lanes {
-      leap_day = if keys[row][k] != key { fourths[k] } else { 0 }
-      leap_days[row][k] +%= if offsets[row][k] < years_left { leap_day } else { 0 }
+      day = leap_day(row, fourths[k], keys[row][k], last_key)
+      leap_days[row][k] +%= if offsets[row][k] < years_left { day } else { 0 }
     }
   }
 
