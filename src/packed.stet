@@ -33,7 +33,7 @@ pub fn batch_of<T: Plain>(item: fn(Int) -> T) -> [T; batch_size] {
 }
 
 pub inline fn pack(date: Date) -> PackedDate {
-  proved require min_year <= date.year <= max_year
+  require min_year <= date.year <= max_year
 
   PackedDate(year_unit * date.year + month_unit * date.month + date.day)
 }

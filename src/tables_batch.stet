@@ -22,7 +22,7 @@ const month_starts: [u16; 16] = make_month_starts()
 data Slices { turns: [u16; 64], steps_before: [u16; 64], steps_after: [u16; 64] }
 
 const slice_size = 32
-const slices = make_slices()
+const slices = make_slices() else panic("a step fits in 16 bits")
 
 fn make_leap_days() -> [u8; 128] {
   var counts = [u8(0); 128], days = 0
@@ -44,12 +44,12 @@ fn make_month_starts() -> [u16; 16] {
   starts
 }
 
-fn make_slices() -> Slices {
+fn make_slices() -> Slices? {
   var made = Slices { turns: [0; 64], steps_before: [0; 64], steps_after: [0; 64] }
   var year = 0, month = 3, day = 1
   for day_of_cycle in 0..days_in_cycle {
     slice = day_of_cycle / slice_size
-    step = u16(packed.pack(Date(year, month, day)) - day_of_cycle)
+    step = try u16.of(packed.pack(Date(year, month, day)) - day_of_cycle)
     if day_of_cycle % slice_size == 0 { made.steps_before[slice] = step }
     if day == 1 { made.turns[slice] = u16(day_of_cycle) }
     made.steps_after[slice] = step

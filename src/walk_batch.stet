@@ -140,6 +140,8 @@ simd fn far_to_dates(counts: Counts, start: NewYear, edit dates: Converted) {
   hint.no_inline()
   var years = [i32(0); batch_size], days_since_march = [u16(0); batch_size]
   for k in 0..batch_size {
+    invariant every year in years { year <= year_unit * packed.max_year }
+
     later = Int(counts[k]) + days_from_march_to_january
     new_year = start.walk_to_day(later)
     years[k] = i32(year_unit * (new_year.year - 1))
