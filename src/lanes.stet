@@ -7,7 +7,9 @@ must not panic
 
 pub const batch_size = 64
 
-inline fn row_of<T: Plain>(zero: T, item: fn(Int) -> T) -> [T; batch_size] {
+inline fn row_of<T: Plain + Equal>(zero: T, item: fn(Int) -> T) -> [T; batch_size] {
+  claim every k in 0..batch_size { result[k] == item(k) }
+
   var row = [zero; batch_size]
   for k in 0..batch_size { row[k] = item(k) }
   row
@@ -30,6 +32,8 @@ pub inline fn low_halves(row: [u32; batch_size]) -> [u16; batch_size] {
 pub inline fn high_half(a: u16, b: u16) -> u16 { u16((u32(a) * u32(b)) >> 16) }
 
 pub inline fn largest(row: [u32; batch_size]) -> u32 {
+  claim every k in 0..batch_size { row[k] <= result }
+
   var most: u32 = 0
   for k in 0..batch_size { most = max(most, row[k]) }
   most

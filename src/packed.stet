@@ -1,7 +1,8 @@
 // Dates and day counts in 32 bits each, which the methods convert a batch at a time, in vectors.
 // A packed date is 512 * year + 32 * month + day. Years too far off for that are converted singly.
 
-import ./calendar { Date, Day, Month, days_in_month }
+import ./calendar { Date, Day, Month, days_in_month, is_leap }
+import ./counting { days_before_month, new_year_count }
 import ./lanes { batch_size }
 
 pub const year_unit = 512
@@ -49,4 +50,28 @@ pub fn unpack(date: i32) -> Date? {
   (year, month, day) = (year_of(date), try Month.of(month_of(date)), try Day.of(day_of(date)))
   if day > days_in_month(year, month) { return none }
   Date(year, month, day)
+}
+
+pub spec fn is_date(date: i32) -> Bool {
+  1 <= month_of(date) <= 12 and 1 <= day_of(date) <= days_in_month(year_of(date), month_of(date))
+}
+
+pub spec fn count_of_packed(date: i32) -> Int {
+  year = year_of(date)
+  new_year_count(year) + days_before_month(is_leap(year), month_of(date)) + day_of(date) - 1
+}
+
+pub spec fn stands_for(date: i32, count: Int) -> Bool {
+  is_date(date) and count_of_packed(date) == count
+}
+
+// What every method claims of a batch, in each direction.
+pub spec fn are_counts_of(dates: Dates, counts: Converted) -> Bool {
+  every k in 0..batch_size {
+    if is_date(dates[k]) { counts[k] == count_of_packed(dates[k]) }
+  }
+}
+
+pub spec fn are_dates_of(counts: Counts, dates: Converted) -> Bool {
+  every k in 0..batch_size { stands_for(dates[k], counts[k]) }
 }

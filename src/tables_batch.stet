@@ -3,9 +3,13 @@
 must not panic
 
 import ./calendar { Date, days_in_month, days_in_year }
-import ./lanes { high_half, i32s, low_halves, u16s, u32s, u8s }
+import ./lanes { batch_size, high_half, i32s, low_halves, u16s, u32s, u8s }
 import ./march
-import ./packed { Converted, Counts, Dates, month_unit, year_unit }
+import ./march_counting { date_after_century, days_since_march, is_month_and_day }
+import ./packed {
+  Converted, Counts, Dates, are_counts_of, are_dates_of, count_of_packed, is_date, month_unit,
+  year_unit,
+}
 
 // A cycle is four years, and ends with a leap day unless it's the last of some centuries.
 const days_in_cycle = 1461
@@ -63,6 +67,8 @@ fn make_slices() -> Slices? {
 }
 
 inline fn to_days(dates: Dates) -> Converted {
+  claim are_counts_of(dates, result)
+
   shifted = march.shifted(dates)
   years = u32s(k => shifted[k] / year_unit)
   highs = u16s(k => u16(shifted[k] >> 16))
@@ -75,10 +81,43 @@ inline fn to_days(dates: Dates) -> Converted {
   leaps = u8s(k => leap_days[places[k] % 128])
   months = u16s(k => month_starts[lows[k] / month_unit % 16])
   days = u16s(k => u16(leaps[k]) +% months[k] +% lows[k] % month_unit)
-  i32s(k => i32.wrap(365 * years[k] + 97 * u32(eras[k]) + u32(days[k]) -% march.epoch_day))
+  counts = i32s(k => i32.wrap(365 * years[k] + 97 * u32(eras[k]) + u32(days[k]) -% march.epoch_day))
+  prove every k in 0..batch_size {
+    if is_date(dates[k]) { counts[k] == count_of_packed(dates[k]) }
+  } by {
+    march.count_from_shifted(dates[k])
+    leap_days_are_right(shifted[k], eras[k], places[k])
+    month_starts_are_right(lows[k])
+    prove lows[k] % year_unit == shifted[k] % year_unit
+  }
+
+  counts
+}
+
+proof fn leap_days_are_right(date: u32, era: u16, place: u8) {
+  spec year = date / year_unit
+
+  require march.is_shifted(date)
+  require era == high_half(u16(date >> 16), 41_943) / 2
+  require place == (u16.wrap(year) -% 400 *% era) / 4 % 128
+
+  claim 97 * Int(era) + leap_days[place] == year / 4 - year / 100 + year / 400
+
+  spec cycle = (Int(year) - 400 * Int(era)) / 4
+  prove 16 <= Int(year) - 400 * Int(era) < 528
+  prove place == cycle % 128
+  prove every c in 4..132 { leap_days[c % 128] == c - c / 25 + c / 100 }
+}
+
+proof fn month_starts_are_right(low: u16) {
+  claim if is_month_and_day(low % year_unit) {
+    month_starts[low / month_unit % 16] + low % month_unit == days_since_march(low % year_unit) + 1
+  }
 }
 
 inline fn date_in_century(day: u16) -> u16 {
+  claim if 1 <= day <= 36_525 { result == date_after_century(day - 1) }
+
   (cycle, day_of_cycle) = ((day -% 1) / days_in_cycle, (day -% 1) % days_in_cycle)
   slice = day_of_cycle / slice_size
   (before, after) = (slices.steps_before[slice], slices.steps_after[slice])
@@ -88,12 +127,14 @@ inline fn date_in_century(day: u16) -> u16 {
 
 pub simd fn all_to_days(dates: [Dates], edit counts: [Converted]) {
   require counts.size == dates.size
+  claim every i in 0..dates.size { are_counts_of(dates[i], counts[i]) }
 
   for i in 0..dates.size { counts[i] = to_days(dates[i]) }
 }
 
 pub simd fn all_to_dates(counts: [Counts], edit dates: [Converted]) {
   require dates.size == counts.size
+  claim every i in 0..counts.size { are_dates_of(counts[i], dates[i]) }
 
   march.all_to_dates(counts, edit dates, date_in_century)
 }
