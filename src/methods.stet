@@ -3,7 +3,7 @@ import ./calendar { Date, DayCount }
 import ./counting { count_of }
 import ./eras
 import ./eras_batch
-import ./packed { Converted, Counts, Dates }
+import ./packed { Converted, Counts, Dates, are_counts_of, are_dates_of }
 import ./tables
 import ./tables_batch
 import ./walk { NewYear }
@@ -36,8 +36,12 @@ pub inline fn Method.to_date(self, day_count: DayCount, start: NewYear) -> Date 
   }
 }
 
+// These convert batches of packed dates, and are what's timed.
 pub fn Method.all_to_days(self, dates: [Dates], start: NewYear, edit counts: [Converted]) {
   require counts.size == dates.size, packed.min_year <= start.year <= packed.max_year
+  claim every i in 0..dates.size { are_counts_of(dates[i], counts[i]) }
+  claim never panics
+  claim terminates
 
   match self {
     :walk => walk_batch.all_to_days(dates, start, edit counts)
@@ -48,6 +52,9 @@ pub fn Method.all_to_days(self, dates: [Dates], start: NewYear, edit counts: [Co
 
 pub fn Method.all_to_dates(self, counts: [Counts], start: NewYear, edit dates: [Converted]) {
   require dates.size == counts.size, packed.min_year <= start.year <= packed.max_year
+  claim every i in 0..counts.size { are_dates_of(counts[i], dates[i]) }
+  claim never panics
+  claim terminates
 
   match self {
     :walk => walk_batch.all_to_dates(counts, start, edit dates)

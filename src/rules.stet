@@ -1,7 +1,9 @@
 // The rules in SPEC.md, proved for every method and every date. They hold wherever the walk starts.
 import ./calendar { Date, DayCount, Year, days_in_month }
 import ./counting { counts_differ, year_length }
+import ./lanes { batch_size }
 import ./methods { Method }
+import ./packed { Converted, Counts, Dates, are_counts_of, are_dates_of, pack, unpack }
 import ./walk { NewYear }
 
 pub proof fn dates_round_trip(method: Method, start: NewYear, date: Date) {
@@ -54,4 +56,24 @@ pub proof fn counts_are_consecutive(method: Method, start: NewYear, today: Date,
 
 pub proof fn counts_start_in_1970(method: Method, start: NewYear) {
   claim method.to_days(Date(1970, 1, 1), start) == 0
+}
+
+// The methods claim `are_counts_of` and `are_dates_of` for their batches. These two show that such
+// answers are the walk's, so the rules above hold for batches too.
+pub proof fn batch_counts_agree(dates: Dates, counts: Converted, k: Int, date: Date) {
+  require are_counts_of(dates, counts), 0 <= k < batch_size
+  require packed.min_year <= date.year <= packed.max_year, dates[k] == pack(date)
+  claim counts[k] == walk.to_days(date)
+}
+
+pub proof fn batch_dates_agree(counts: Counts, dates: Converted, k: Int) {
+  require are_dates_of(counts, dates), 0 <= k < batch_size
+  claim unpack(dates[k]) == walk.to_date(counts[k])
+
+  if unpack(dates[k]) is some(date) { counts_differ(date, walk.to_date(counts[k])) }
+}
+
+pub proof fn packing_loses_nothing(date: Date) {
+  require packed.min_year <= date.year <= packed.max_year
+  claim unpack(pack(date)) == date
 }
