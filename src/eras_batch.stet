@@ -18,8 +18,8 @@ inline fn to_days(dates: Dates) -> Converted {
   (lows, low_years) = (low_halves(shifted), low_halves(years))
 
   // A lag is how far a date is behind where its year would start if every fourth were a leap year.
-  lags = u16s(k => dropped_leap_days(highs[k], low_years[k]) -% day_of_year(lows[k]))
-  counts = i32s(k => i32.wrap(365 * years[k] + years[k] / 4 -% u32(lags[k]) -% march.epoch_day))
+  lags = u16s(k => dropped_leap_days(highs[k], low_years[k]) - day_of_year(lows[k]))
+  counts = i32s(k => i32.wrap(365 * years[k] + years[k] / 4 - u32(lags[k]) -% march.epoch_day))
   prove every k in 0..batch_size {
     if is_date(dates[k]) { counts[k] == count_of_packed(dates[k]) }
   } by {
@@ -67,7 +67,7 @@ inline fn date_in_century(day: u16) -> u16 {
 
   // Without the leap days, every year has 365. The factor is 2^24 / 365, rounded down.
   year = high_half(day - day / 1461, 45_964) >> 8
-  day_in_year = day -% 365 * year -% year / 4
+  day_in_year = day - 365 * year - year / 4
   prove if 1 <= day <= 36_525 { year == (4 * Int(day) - 1) / 1461 }
   prove if 1 <= day <= 36_525 { day_in_year == (4 * Int(day) - 1) % 1461 / 4 + 1 }
   year_unit *% year +% month_and_day(day_in_year)
@@ -76,12 +76,12 @@ inline fn date_in_century(day: u16) -> u16 {
 inline fn month_and_day(day: u16) -> u16 {
   claim if 1 <= day <= 366 { result == date_after_march(day - 1) }
 
-  month = high_half(day +% 30, 2142)  // The factor is about 2^16 / 30.6.
+  month = high_half(day + 30, 2142)  // The factor is about 2^16 / 30.6.
 
   // A packed month has room for 45 / 32 more days than a real one. The packed year also has three
   // months' room before March, and four more between December and the next January.
   skipped: u16 = if day > 306 { 32 * 7 * month_unit - 29 } else { 32 * 3 * month_unit - 29 }
-  day +% (45 * month + skipped) / 32
+  day + (45 * month + skipped) / 32
 }
 
 pub simd fn all_to_days(dates: [Dates], edit counts: [Converted]) {

@@ -80,7 +80,7 @@ inline fn to_days(dates: Dates) -> Converted {
   places = u8s(k => u8(cycles[k]))
   leaps = u8s(k => leap_days[places[k] % 128])
   months = u16s(k => month_starts[lows[k] / month_unit % 16])
-  days = u16s(k => u16(leaps[k]) +% months[k] +% lows[k] % month_unit)
+  days = u16s(k => u16(leaps[k]) + months[k] + lows[k] % month_unit)
   counts = i32s(k => i32.wrap(365 * years[k] + 97 * u32(eras[k]) + u32(days[k]) -% march.epoch_day))
   prove every k in 0..batch_size {
     if is_date(dates[k]) { counts[k] == count_of_packed(dates[k]) }
@@ -122,7 +122,7 @@ inline fn date_in_century(day: u16) -> u16 {
   slice = day_of_cycle / slice_size
   (before, after) = (slices.steps_before[slice], slices.steps_after[slice])
   step = if day_of_cycle < slices.turns[slice] { before } else { after }
-  4 * year_unit *% cycle +% day_of_cycle +% step
+  4 * year_unit *% cycle + day_of_cycle +% step
 }
 
 pub simd fn all_to_days(dates: [Dates], edit counts: [Converted]) {

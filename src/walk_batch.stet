@@ -111,7 +111,7 @@ inline fn near_to_days(offsets: [u16; batch_size], furthest: u32, start: NewYear
 
   gaps = gaps_since_march(offsets)
   extras = u8s(k => leap_days[k] +% all_gaps -% gaps[k])
-  days = u16s(k => offsets[k] -% (year_unit - 365) * (offsets[k] / year_unit) +% u16(extras[k]))
+  days = u16s(k => offsets[k] - (year_unit - 365) * (offsets[k] / year_unit) + u16(extras[k]))
   base = i32(start.day_count - days_from_march_to_january - 1 - all_gaps)
   i32s(k => base +% i32(days[k]))
 }
