@@ -18,6 +18,7 @@ inline fn to_days(dates: Dates) -> Converted {
   (lows, low_years) = (low_halves(shifted), low_halves(years))
 
   // A lag is how far a date is behind where its year would start if every fourth were a leap year.
+  // Years are counted from so far back that it's never negative.
   lags = u16s(k => dropped_leap_days(highs[k], low_years[k]) - day_of_year(lows[k]))
   counts = i32s(k => i32.wrap(365 * years[k] + years[k] / 4 - u32(lags[k]) -% march.epoch_day))
   prove every k in 0..batch_size {
@@ -40,7 +41,6 @@ proof fn lags_are_right(date: u32, lag: u16, count: i32) {
   claim if is_month_and_day(date % year_unit) { count == march.day_number(date) - march.epoch_day }
 
   prove dropped_leap_days(u16(date >> 16), u16.wrap(year)) == year / 100 - year / 400
-  prove u16.wrap(date) % year_unit == date % year_unit
 }
 
 // How many centuries have ended with no leap day, given year / 128 and the year's low half.
@@ -69,7 +69,6 @@ inline fn date_in_century(day: u16) -> u16 {
   year = high_half(day - day / 1461, 45_964) >> 8
   day_in_year = day - 365 * year - year / 4
   prove if 1 <= day <= 36_525 { year == (4 * Int(day) - 1) / 1461 }
-  prove if 1 <= day <= 36_525 { day_in_year == (4 * Int(day) - 1) % 1461 / 4 + 1 }
   year_unit *% year +% month_and_day(day_in_year)
 }
 

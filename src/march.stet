@@ -46,7 +46,6 @@ pub proof fn count_from_shifted(date: PackedDate) {
 
   spec year = (Int(date) + shift) / year_unit
   prove (Int(date) - 3 * month_unit).floor_div(year_unit) == year - years_before_zero
-  prove (Int(date) - 3 * month_unit).floor_mod(year_unit) == (Int(date) + shift) % year_unit
   prove march_count(year - years_before_zero)
     == 365 * year + year / 4 - year / 100 + year / 400 + 1 - epoch_day
   if is_date(date) { count_from_march(date) }
@@ -81,6 +80,7 @@ pub inline fn all_to_dates(
   first = split(counts[0])
   var centuries = first.0, days = first.1
   for i in 1..counts.size {
+    // The batch before this one has been split, and all before that are finished.
     invariant are_split(counts[i - 1], centuries, days)
     invariant every j in 0..i - 1 { are_dates_of(counts[j], dates[j]) }
 
@@ -156,8 +156,6 @@ proof fn joins(
   claim are_dates_of(counts, dates)
 
   prove every k in 0..batch_size { stands_for(dates[k], counts[k]) } by {
-    prove 0 <= centuries[k] <= 81_001
-    prove 0 <= date_after_century(days[k] - 1) < 52_000
     date_from_century(dates[k], Int(centuries[k]) - 4 * eras_before_zero, days[k] - 1)
   }
 }

@@ -6,7 +6,7 @@
 must not panic
 
 import ./calendar { Year }
-import ./counting { new_year_count, year_length }
+import ./counting { new_year_count }
 
 const lanes = 64
 const rows = 4
@@ -36,7 +36,7 @@ fn offsets_modulo(divisor: Int) -> Rows {
 }
 
 // A lane's year is a multiple of 25 when its key is the same as its stride's. These are the keys of
-// strides that follow each other. Vectors load one more quickly than they could be sent it.
+// strides that follow each other. Loading a key into a vector is quicker than working it out.
 const stride_keys: [u8; 25 + max_strides] = make_stride_keys()
 
 fn make_stride_keys() -> [u8; 25 + max_strides] {
@@ -51,9 +51,7 @@ inline fn key_of_stride(from: Year, strides: Int) -> u8 {
 
   // 21 strides come to one year more than a multiple of 25.
   first = (21 * from).floor_mod(25)
-  spec wraps = (21 * from).floor_div(25)
   prove every i in 0..25 + max_strides { stride_keys[i] == (-stride * i).floor_mod(25) }
-  prove -stride * (first + strides) == -from - stride * strides + 25 * (stride * wraps - 215 * from)
   stride_keys[first + strides]
 }
 
@@ -82,28 +80,22 @@ spec fn leg_count(from: Int, years: Int, n: Int) -> Int {
   leg_count(from, years, n - 1) + lane_count(from + n - 1, turns(years, n - 1))
 }
 
-proof fn empty_leg(from: Int, n: Int) { claim leg_count(from, 0, n) == 0 }
-
 proof fn one_lane_counts_a_year(from: Int, years: Int, n: Int) {
   require years >= 0, 0 <= n <= stride
   decreases n
   claim leg_count(from, years + 1, n)
     == leg_count(from, years, n) + if years % stride < n { leap_days_in(from + years) } else { 0 }
 
-  if n > 0 {
-    one_lane_counts_a_year(from, years, n - 1)
-    prove turns(years + 1, n - 1) == turns(years, n - 1) + Int(years % stride == n - 1)
-  }
+  if n > 0 { one_lane_counts_a_year(from, years, n - 1) }
 }
 
+// Each year of a leg falls to exactly one lane, so the lanes' counts add up to the leg's.
 proof fn lanes_count_every_year(from: Int, years: Int) {
   require years >= 0
   decreases years
   claim leg_count(from, years, stride) == leap_days_between(from, from + years)
 
-  if years == 0 {
-    empty_leg(from, stride)
-  } else {
+  if years > 0 {
     lanes_count_every_year(from, years - 1)
     one_lane_counts_a_year(from, years - 1, stride)
     one_more_year(from, from + years - 1)
@@ -168,12 +160,6 @@ inline fn leap_days_in_leg(from: Year, years: Int) -> Int {
 
     key = key_of_stride(from, i)
     for row in 0..rows {
-      invariant every r in 0..rows {
-        every k in 0..lanes {
-          leap_days[r][k] == lane_count(from + r * lanes + k, i + Int(r < row))
-        }
-      }
-
       for k in 0..lanes {
         invariant every r in 0..rows {
           every j in 0..lanes {
@@ -199,7 +185,6 @@ inline fn leap_days_in_leg(from: Year, years: Int) -> Int {
       day = walkers.leap_day(row, k, strides, last_key)
       prove offsets[row][k] == row * lanes + k
       count = leap_days[row][k] +% if offsets[row][k] < years_left { day } else { 0 }
-      prove count == lane_count(from + row * lanes + k, turns(years, row * lanes + k))
       total += u32(count)
     }
   }

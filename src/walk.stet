@@ -1,5 +1,6 @@
 // Converts by walking, year by year and then month by month. This is the plain method, which says
-// what a day count means. Its time grows with the distance from 1970.
+// what a day count means. Its time grows with the distance from 1970. A long walk goes through the
+// same years, but in strides.
 must not panic
 
 import ./calendar {

@@ -12,8 +12,8 @@ import ./march_counting {
   march_count, month_start,
 }
 import ./packed {
-  Converted, Counts, Dates, PackedDate, are_counts_of, are_dates_of, count_of_packed, is_date,
-  stands_for, month_unit, year_unit,
+  Converted, Counts, Dates, are_counts_of, are_dates_of, count_of_packed, is_date, month_unit,
+  stands_for, year_unit,
 }
 import ./walk { NewYear }
 
@@ -31,7 +31,7 @@ inline fn gap_after(month: Month) -> Int {
   month_unit - days_in_month(0, month) + if month == 12 { 4 * month_unit } else { 0 }
 }
 
-const all_gaps = 143
+const all_gaps = 143  // From March through January.
 
 pub simd fn all_to_days(dates: [Dates], start: NewYear, edit counts: [Converted]) {
   require counts.size == dates.size, packed.min_year <= start.year <= packed.max_year
@@ -40,15 +40,9 @@ pub simd fn all_to_days(dates: [Dates], start: NewYear, edit counts: [Converted]
   // An offset's March is month 0, and its January is month 14. An earlier date wraps, and is far.
   origin = u32.wrap(year_unit * (start.year - 1) + 3 * month_unit)
   for i in 0..dates.size {
-    invariant every j in 0..i { are_counts_of(dates[j], counts[j]) }
-
     offsets = u32s(k => u32.wrap(dates[i][k]) -% origin)
     furthest = largest(offsets) / year_unit
     if furthest < near_years {
-      prove every k in 0..batch_size {
-        offsets[k] == Int(dates[i][k]) - year_unit * (start.year - 1) - 3 * month_unit
-      }
-
       counts[i] = near_to_days(low_halves(offsets), furthest, start)
       prove every k in 0..batch_size {
         if is_date(dates[i][k]) { counts[i][k] == count_of_packed(dates[i][k]) }
@@ -97,7 +91,6 @@ inline fn near_to_days(offsets: [u16; batch_size], furthest: u32, start: NewYear
     }
 
     proof year_length(start.year + step)
-    prove 0 <= leap_days_after(start.year - 1, step) <= 32
     if is_leap(start.year + step) {
       for k in 0..batch_size {
         leap_days[k] = if years[k] > u8(step) { leap_days[k] +% 1 } else { leap_days[k] }
@@ -105,11 +98,9 @@ inline fn near_to_days(offsets: [u16; batch_size], furthest: u32, start: NewYear
     }
   }
 
-  prove every k in 0..batch_size {
-    leap_days[k] == leap_days_after(start.year - 1, offsets[k] / year_unit) <= 32
-  }
-
   gaps = gaps_since_march(offsets)
+
+  // Adding all_gaps here, and taking it off the base, keeps these from being negative.
   extras = u8s(k => leap_days[k] +% all_gaps -% gaps[k])
   days = u16s(k => offsets[k] - (year_unit - 365) * (offsets[k] / year_unit) + u16(extras[k]))
   base = i32(start.day_count - days_from_march_to_january - 1 - all_gaps)
@@ -127,7 +118,6 @@ simd fn far_to_days(dates: Dates, start: NewYear, edit counts: Converted) {
       if is_date(dates[j]) { counts[j] == count_of_packed(dates[j]) }
     }
 
-    prove offsets[k] % year_unit == (Int(dates[k]) - 3 * month_unit).floor_mod(year_unit)
     prove if is_date(dates[k]) {
       is_month_and_day(offsets[k] % year_unit)
         and count_of_packed(dates[k])
@@ -143,6 +133,7 @@ simd fn far_to_days(dates: Dates, start: NewYear, edit counts: Converted) {
   }
 }
 
+// A shifted month, and the sum of the gaps before it.
 spec fn place_after(months: Int) -> Int {
   if months >= 10 { months + 4 } else { months }
 }
@@ -184,12 +175,9 @@ pub simd fn all_to_dates(counts: [Counts], start: NewYear, edit dates: [Converte
   // An earlier day wraps, and is far.
   origin = u32.wrap(start.day_count - days_from_march_to_january)
   for i in 0..counts.size {
-    invariant every j in 0..i { are_dates_of(counts[j], dates[j]) }
-
     offsets = u32s(k => u32.wrap(counts[i][k]) -% origin)
     furthest = largest(offsets) / 365
     if furthest < near_years {
-      prove every k in 0..batch_size { offsets[k] == counts[i][k] - march_count(start.year - 1) }
       dates[i] = near_to_dates(low_halves(offsets), furthest, start)
     } else {
       far_to_dates(counts[i], start, edit dates[i])
