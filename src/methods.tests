@@ -55,3 +55,19 @@ test "days that are a few or many years from where the walk starts" (
 
   expect_match(method, counts, start)
 }
+
+// From 1970, the walk's dates stop going side by side in 2096.
+test "every batch on both sides of the furthest that the walk takes side by side" {
+  first = eras.to_days(Date(each(1968, 2094), 1, 1))
+  for day in first..first + 4 * 365 {
+    expect_match(:walk, batch_of(k => ShortCount(if k == 63 { day } else { 700 * k })), walk.epoch)
+  }
+}
+
+test "no batches" {
+  var answers = List<Converted>()
+  method = each(Method.all)
+  method.all_to_days([], walk.epoch, edit answers)
+  method.all_to_dates([], walk.epoch, edit answers)
+  expect answers.is_empty()
+}

@@ -27,6 +27,12 @@ expect_text out 'Checked 146,097 dates'
 expect_exit 0 "$PROGRAM" check -100000 99999
 expect_text out 'Checked 73,048,500 dates'
 
+# Batches give way to single dates in the middle of each of these. slow/ has all the years between.
+expect_exit 0 "$PROGRAM" check -4000200 -3999801
+expect_text out 'Checked 146,097 dates'
+expect_exit 0 "$PROGRAM" check 3999800 4000199
+expect_text out 'Checked 146,097 dates'
+
 # Every range is timed in both directions, and the walk never wins.
 expect_exit 0 "$PROGRAM" run -400 2400 --time 20ms --save old.json
 [ "$(grep -cE ' ns .*% +(tables|eras|unclear)$' out)" = 6 ]
