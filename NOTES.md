@@ -3,9 +3,12 @@
 ## Open questions
 - **How far may a range reach?** SPEC.md says "far before year zero", and a day count has to fit in
   some type. A year is a signed 32-bit number, from -2,147,483,648 to 2,147,483,647. The walk
-  already needs seconds to reach either end.
+  passes every year on the way to either end.
 - **Do the timed ranges depend on the range that was given?** They don't. The given range is
   checked, and the three timed ranges are fixed, so that any two reports can be compared.
+- **How literally does the walk have to go "year by year"?** It puts every year on its way to the
+  leap rule, but may test many side by side in a vector. It never jumps by eras or uses a formula.
+- **Is the time per date that of one call, or of many dates in bulk?** It's in bulk, in batches of 64.
 
 ## Rules that must always hold
 1. A date that's turned into a day count and back is the same date, in negative years too.
@@ -18,10 +21,13 @@
 
 ## Other rules
 - While checking, the walk sets out from the start of each date's year, which it reached by walking.
-  While it's timed, it sets out from 1970 for every date.
+  While it's timed, it sets out from 1970 for every date. A batch starts from the March 1 before that.
+- The check runs the batch functions that are timed. It runs the ones for single dates only in years
+  beyond 4,000,000 either way.
+- A time doesn't include packing the dates, or making room for the answers.
 - The check stops at a wrong answer, and reports the earliest. Nothing is then timed or saved.
 - Each range is timed on the same 16,384 dates in every run, spread evenly and shuffled. The walk gets
-  1,024 dates in the medium range and 64 in the wide one, because it's so slow there.
+  1,024 dates in the medium range and 64 in the wide one, because it's slow there.
 - A report's runs are taken to be from one build. Nothing checks that.
 - A file that's in the way of `--save` and isn't a report, even an empty one, is refused before the
   check starts. A report's folder has to exist, and if the save fails, the times are still printed.
