@@ -3,7 +3,6 @@
 // each stops at its own. Otherwise they go one after another, in strides. All then walk the months.
 must not panic
 
-import hint
 import ./calendar { Month, days_in_month, is_leap }
 import ./counting { year_length }
 import ./lanes { batch_size, i32s, largest, low_halves, u16s, u32s, u8s }
@@ -110,7 +109,6 @@ inline fn near_to_days(offsets: [u16; batch_size], furthest: u32, start: NewYear
 simd fn far_to_days(dates: Dates, start: NewYear, edit counts: Converted) {
   claim are_counts_of(dates, counts)
 
-  hint.no_inline()
   offsets = low_halves(u32s(k => u32.wrap(dates[k] - 3 * month_unit)))
   gaps = gaps_since_march(offsets)
   for k in 0..batch_size {
@@ -263,7 +261,6 @@ inline fn pass_year(
 simd fn far_to_dates(counts: Counts, start: NewYear, edit dates: Converted) {
   claim are_dates_of(counts, dates)
 
-  hint.no_inline()
   var years = [i32(0); batch_size], days = [u16(0); batch_size]
   for k in 0..batch_size {
     invariant every j in 0..k {
