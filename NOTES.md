@@ -7,7 +7,8 @@
 - **Do the timed ranges depend on the range that was given?** They don't. The given range is
   checked, and the three timed ranges are fixed, so that any two reports can be compared.
 - **How literally does the walk have to go "year by year"?** It puts every year on its way to the
-  leap rule, but may test many side by side in a vector. It never jumps by eras or uses a formula.
+  leap rule, but may test many side by side in a vector. It adds 365 days a year and each leap day
+  that it finds, and never jumps by eras.
 - **Is the time per date that of one call, or of many dates in bulk?** It's in bulk, in batches of 64.
 
 ## Rules that must always hold
