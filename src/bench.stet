@@ -75,6 +75,12 @@ fn Sample.convert(
   direction: Direction,
   take room: List<Converted>,
 ) -> List<Converted> {
+  // It runs this method once, in this direction, and the walk sets out from 1970.
+  claim Method.all_to_days.calls.size == Int(direction is :to_days)
+  claim Method.all_to_dates.calls.size == Int(direction is :to_date)
+  claim before Method.all_to_days(used, _, start) { used == method and start.year == 1970 }
+  claim before Method.all_to_dates(used, _, start) { used == method and start.year == 1970 }
+
   match direction {
     :to_days => method.all_to_days(@dates, walk.epoch, edit room)
     :to_date => method.all_to_dates(@counts, walk.epoch, edit room)
@@ -83,17 +89,30 @@ fn Sample.convert(
   room
 }
 
+// The time that's filed under a case's name is that of its own method, direction and range.
+fn Sample.time_case(self, method: Method, direction: Direction, edit bench: timing.Bench) {
+  claim before timing.Bench.time_with_setup(_, name) {
+    name == case_name(@range, direction, method)
+  }
+
+  claim before Sample.convert(sample, timed_method, timed_direction) {
+    sample.dates == @dates
+      and sample.counts == @counts
+      and timed_method == method
+      and timed_direction == direction
+  }
+
+  bench.time_with_setup(
+    case_name(@range, direction, method),
+    @batches,
+    room_for,
+    (take room) => @convert(method, direction, room),
+  )
+}
+
 fn Sample.time(self, edit bench: timing.Bench) {
   for method in @methods {
-    for direction in Direction.all {
-      name = case_name(@range, direction, method)
-      bench.time_with_setup(
-        name,
-        @batches,
-        room_for,
-        (take room) => @convert(method, direction, room),
-      )
-    }
+    for direction in Direction.all { @time_case(method, direction, edit bench) }
   }
 }
 

@@ -1,4 +1,5 @@
-// The three methods, for code that treats them alike.
+// The three methods, for code that treats them alike. They all give the same answers, so only the
+// claims about calls can tell that a name runs its own method, and no other.
 import ./calendar { Date, DayCount }
 import ./counting { count_of }
 import ./eras
@@ -14,6 +15,9 @@ pub type Method = walk | tables | eras
 // Only the walk uses `start`, which is where it sets out from.
 pub inline fn Method.to_days(self, date: Date, start: NewYear) -> Int {
   claim result == count_of(date)
+  claim NewYear.to_days.calls.size == Int(self is :walk)
+  claim tables.to_days.calls.size == Int(self is :tables)
+  claim eras.to_days.calls.size == Int(self is :eras)
   claim never panics
   claim terminates
 
@@ -26,6 +30,9 @@ pub inline fn Method.to_days(self, date: Date, start: NewYear) -> Int {
 
 pub inline fn Method.to_date(self, day_count: DayCount, start: NewYear) -> Date {
   claim count_of(result) == day_count
+  claim NewYear.to_date.calls.size == Int(self is :walk)
+  claim tables.to_date.calls.size == Int(self is :tables)
+  claim eras.to_date.calls.size == Int(self is :eras)
   claim never panics
   claim terminates
 
@@ -40,6 +47,9 @@ pub inline fn Method.to_date(self, day_count: DayCount, start: NewYear) -> Date 
 pub fn Method.all_to_days(self, dates: [Dates], start: NewYear, edit counts: [Converted]) {
   require counts.size == dates.size, packed.min_year <= start.year <= packed.max_year
   claim every i in 0..dates.size { are_counts_of(dates[i], counts[i]) }
+  claim walk_batch.all_to_days.calls.size == Int(self is :walk)
+  claim tables_batch.all_to_days.calls.size == Int(self is :tables)
+  claim eras_batch.all_to_days.calls.size == Int(self is :eras)
   claim never panics
   claim terminates
 
@@ -53,6 +63,9 @@ pub fn Method.all_to_days(self, dates: [Dates], start: NewYear, edit counts: [Co
 pub fn Method.all_to_dates(self, counts: [Counts], start: NewYear, edit dates: [Converted]) {
   require dates.size == counts.size, packed.min_year <= start.year <= packed.max_year
   claim every i in 0..counts.size { are_dates_of(counts[i], dates[i]) }
+  claim walk_batch.all_to_dates.calls.size == Int(self is :walk)
+  claim tables_batch.all_to_dates.calls.size == Int(self is :tables)
+  claim eras_batch.all_to_dates.calls.size == Int(self is :eras)
   claim never panics
   claim terminates
 

@@ -39,6 +39,12 @@ expect_exit 0 "$PROGRAM" run -400 2400 --time 20ms --save old.json
 [ "$(grep -c ' 0\.00 ns' out)" = 0 ]
 expect_text out 'Saved as run 1 in old.json'
 
+# The walk passes every year, so it's far slower in the wide range, where it goes 100 times as far.
+tr -d , < out | awk '
+  $1 == "medium" { medium[$5] = $8 }
+  $1 == "wide" && $8 > 10 * medium[$5] && medium[$5] > 0 { slower++ }
+  END { exit slower != 2 }' || { echo "the walk took a short cut: $(cat out)"; exit 1; }
+
 # A later run is compared with it, case by case.
 expect_exit 0 "$PROGRAM" run 0 0 --time 20ms --only small --save new.json
 expect_exit 0 "$PROGRAM" compare old.json new.json
