@@ -4,20 +4,18 @@
 // count into the date. So the methods agree with each other, they round-trip, and no day is
 // skipped. A year goes in batches, as the timed dates do, unless it's too far off to pack.
 import parallel
-import ./calendar { Date, DayCount, Year, days_in_month }
+import ./asking { Answers, Ask }
+import ./calendar { Date, Year, days_in_month }
 import ./lanes { batch_size }
 import ./methods { Method }
 import ./packed { PackedYear }
-import ./quiz { AllReplies, Quiz, Replies, batches_in_year }
+import ./quiz { Quiz, Replies, batches_in_year }
 import ./walk { NewYear }
 
 // Enough parts to keep every core busy until the end.
 const max_parts = 256
 
 pub data Years { first: Year, last: Year } where first <= last
-
-// What a method gave for a date, and for that date's day count, which may not be a date at all.
-pub data Answers { day_count: Int, date: Date? }
 
 pub data Mismatch { method: Method, date: Date, day_count: Int, actual: Answers }
 
@@ -33,26 +31,7 @@ pub Mismatch is Shown {
 data Part { start: NewYear, last: Year }
 
 // Returns how many dates were checked, or fails with the earliest one that was converted wrongly.
-pub fn check(years: Years) -> Int fails Mismatch {
-  check_with(
-    years,
-    convert,
-    (questions, method, start, edit replies) => questions.ask(method, start, edit replies),
-  )
-}
-
-inline fn convert(method: Method, date: Date, day_count: DayCount, start: NewYear) -> Answers {
-  Answers { day_count: method.to_days(date, start), date: method.to_date(day_count, start) }
-}
-
-// The real methods are never wrong, so tests pass their own answers.
-fn check_with(
-  years: Years,
-  answer: pure fn(Method, Date, DayCount, NewYear) -> Answers,
-  ask: pure fn(Quiz, Method, NewYear, edit Replies),
-) -> Int {
-  parallel.map(split(years), part => check_part(part, answer, ask)).sum()
-}
+pub fn check(years: Years) -> Int fails Mismatch { parallel.map(split(years), check_part).sum() }
 
 fn split(years: Years) -> List<Part> {
   part_size = (years.last - years.first + 1).ceil_div(max_parts)
@@ -67,40 +46,43 @@ fn split(years: Years) -> List<Part> {
 
 // The walk moves along with the year. Setting out from 1970 for each date would make the time grow
 // with the square of the range.
-fn check_part(
-  part: Part,
-  answer: pure fn(Method, Date, DayCount, NewYear) -> Answers,
-  ask: pure fn(Quiz, Method, NewYear, edit Replies),
-) -> Int {
+fn check_part(part: Part) -> Int {
   var start = part.start, day_count = part.start.day_count
-  var questions = Quiz {}, all_replies: AllReplies = [Replies {}; 3]
+  var questions = Quiz {}, replies = Replies {}
   for year in part.start.year..=part.last {
     start = start.walk_to(year)
     if PackedYear.of(year) is some(packed_year) {
       questions.set_year(packed_year, day_count)
-      for i, method in Method.all { ask(questions, method, start, edit all_replies[i]) }
-      if not questions.is_passed(all_replies) { fail earliest_mismatch(questions, all_replies) }
+      replies = check_batches(questions, start, replies)
       day_count = questions.last_count() + 1
     } else {
-      day_count = check_singly(start, day_count, answer)
+      day_count = check_singly(start, day_count)
     }
   }
 
   day_count - part.start.day_count
 }
 
+// Puts one year's quiz to each method. Returns the room for the replies, to be used again.
+inline fn check_batches(questions: Quiz, start: NewYear, take room: Replies) -> Replies {
+  var mismatches = List<Mismatch>()
+  for method in Method.all {
+    room = Ask.whole_year(method, questions, start, room)
+    if not questions.is_passed(room) { mismatches.push(first_mismatch(method, questions, room)) }
+  }
+
+  if mismatches.min_by(mismatch => mismatch.day_count) is some(earliest) { fail earliest }
+  room
+}
+
 // Checks one year, whose first day should have this count. Returns the next year's first count.
-fn check_singly(
-  start: NewYear,
-  first_count: Int,
-  answer: pure fn(Method, Date, DayCount, NewYear) -> Answers,
-) -> Int {
+fn check_singly(start: NewYear, first_count: Int) -> Int {
   var day_count = first_count
   for month in 1..=12 {
     for day in 1..=days_in_month(start.year, month) {
       date = Date(start.year, month, day)
       for method in Method.all {
-        actual = answer(method, date, day_count, start)
+        actual = Ask.one_date(method, date, day_count, start)
         if actual != (Answers { day_count, date }) {
           fail Mismatch { method, date, day_count, actual }
         }
@@ -113,21 +95,18 @@ fn check_singly(
   day_count
 }
 
-fn earliest_mismatch(questions: Quiz, all_replies: AllReplies) -> Mismatch {
+fn first_mismatch(method: Method, questions: Quiz, replies: Replies) -> Mismatch {
   for batch in 0..batches_in_year {
     for k in 0..batch_size {
       date = packed.unpack(questions.dates[batch][k]) else panic("a quiz holds only real dates")
       day_count = questions.counts[batch][k]
-      for i, method in Method.all {
-        replies = all_replies[i]
-        actual = Answers {
-          day_count: replies.counts[batch][k],
-          date: packed.unpack(replies.dates[batch][k]),
-        }
+      actual = Answers {
+        day_count: replies.counts[batch][k],
+        date: packed.unpack(replies.dates[batch][k]),
+      }
 
-        if actual != (Answers { day_count, date }) {
-          return Mismatch { method, date, day_count, actual }
-        }
+      if actual != (Answers { day_count, date }) {
+        return Mismatch { method, date, day_count, actual }
       }
     }
   }

@@ -1,56 +1,11 @@
 import ./eras
-import ./packed { month_unit, year_unit }
-
-// For one day, one method's count is off by count_error, and its date has this month and day.
-data Fault { method: Method, day: DayCount, count_error: Int, month: Int, day_of_month: Int }
-
-fn check_with_faults(years: Years, faults: [Fault]) -> Int {
-  check_with(
-    years,
-    (method, date, day_count, start) => {
-      fault = faults.first_where(one => one.method == method and one.day == day_count)
-        else return convert(method, date, day_count, start)
-
-      fault.answers()
-    },
-    (asked, method, start, edit answers) => {
-      asked.ask(method, start, edit answers)
-      for fault in faults {
-        for at in 0..batches_in_year * batch_size {
-          (batch, k) = (at / batch_size, at % batch_size)
-          if fault.method != method or asked.counts[batch][k] != fault.day { continue }
-          answers.counts[batch][k] += i32(fault.count_error)
-          answers.dates[batch][k] =
-            i32(year_unit * start.year + month_unit * fault.month + fault.day_of_month)
-        }
-      }
-    },
-  )
-}
-
-fn Fault.answers(self) -> Answers {
-  year = eras.to_date(@day).year
-  is_real = 1 <= @month <= 12 and 1 <= @day_of_month <= days_in_month(year, @month)
-  date: Date? = if is_real { Date(year, @month, @day_of_month) } else { none }
-  Answers { day_count: @day + @count_error, date }
-}
-
-fn Fault.mismatch(self) -> Mismatch {
-  Mismatch { method: @method, date: eras.to_date(@day), day_count: @day, actual: @answers() }
-}
-
-fn wrong_count(method: Method, day: DayCount) -> Fault {
-  date = eras.to_date(day)
-  Fault { method, day, count_error: 1, month: date.month, day_of_month: date.day }
-}
-
-fn wrong_date(method: Method, day: DayCount, shown_day: DayCount) -> Fault {
-  date = eras.to_date(shown_day)
-  Fault { method, day, count_error: 0, month: date.month, day_of_month: date.day }
-}
+import ./faults { Fault, FaultyMethods, wrong_count, wrong_date }
 
 fn mismatch_in(years: Years, faults: [Fault]) -> Mismatch {
-  _ = check_with_faults(years, faults) catch mismatch { return mismatch }
+  with Ask = FaultyMethods { faults } {
+    _ = check(years) catch mismatch { return mismatch }
+  }
+
   panic("the wrong answer was accepted")
 }
 
@@ -104,6 +59,14 @@ test "the earliest wrong answer is the one that's reported" {
   later = wrong_count(:walk, day + each(1, 100, 400))
   expect mismatch_in(Years { first: middle, last: middle + 1 }, [later, earliest])
     == earliest.mismatch()
+}
+
+test "a wrong answer is caught in each year of a part, and where batches give way to single dates" {
+  // A range of 600 years has three in each part.
+  middle = each(0, packed.min_year, packed.max_year)
+  year = middle + each(-2..3)
+  fault = wrong_count(each(Method.all), eras.to_days(Date(year, 12, 31)))
+  expect mismatch_in(Years { first: middle - 300, last: middle + 299 }, [fault]) == fault.mismatch()
 }
 
 test "a mismatch says what was expected and what came" {

@@ -2,6 +2,9 @@
 import server/scenarios {
   CommandResult, check_all_or_nothing, check_concurrent, read_file, run_command, write_file,
 }
+import ./asking { Ask }
+import ./faults { FaultyMethods, wrong_count }
+import ./methods { Method }
 
 fn with_tool(scene: fn()) { scenarios.run(main, autostart: false, scene) }
 
@@ -57,6 +60,25 @@ test "a run is added after those that were saved before" with scenarios {
     expect run_command(quick_run).stdout.ends_with("Saved as run 2 in a.json.\n")
     expect (read_file("a.json") else "").starts_with(`{"runs":[` + earlier_run + ",")
   })
+}
+
+test "after a wrong answer it exits with 1, and times and saves nothing" with scenarios {
+  method = each(Method.all)
+  with Ask = FaultyMethods { faults: [wrong_count(method, 59)] } {
+    with_tool(() => {
+      saved = `{"runs":[` + earlier_run + "]}"
+      write_file("a.json", saved)
+      command =
+        each("check 1969 1971", "run 1969 1971 --save a.json", "run 1970 1970 --save b.json")
+      expect run_command(command) == CommandResult {
+        exit_code: 1,
+        stderr: "datebench: 1970-03-01 is day 59, but the {method.name} method turned that date "
+          + "into day 60, and that day into 1970-03-01\n",
+      }
+
+      expect read_file("a.json") == saved and read_file("b.json") is none
+    })
+  }
 }
 
 test "a file that isn't a report is refused at once, and left alone" with scenarios {

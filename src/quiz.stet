@@ -2,9 +2,7 @@
 // counted off from the calendar, with no help from any method.
 import ./calendar { Year, days_in_month, days_in_year }
 import ./lanes { batch_size }
-import ./methods { Method }
 import ./packed { Converted, Counts, Dates, PackedYear, month_unit, year_unit }
-import ./walk { NewYear }
 
 // December 31 is repeated to fill the last of them.
 pub const batches_in_year = (366 + batch_size - 1) / batch_size
@@ -19,8 +17,6 @@ pub data Replies {
   counts: [Converted; batches_in_year] = [[0; batch_size]; batches_in_year],
   dates: [Converted; batches_in_year] = [[0; batch_size]; batches_in_year],
 }
-
-pub type AllReplies = [Replies; 3]  // In the order of Method.all.
 
 type DayOfYear = i32 where 0 <= it <= 365
 type MonthAndDay = i32 where 0 <= it < year_unit
@@ -66,19 +62,12 @@ pub simd fn Quiz.set_year(edit self, year: PackedYear, first_count: Int) {
 
 pub fn Quiz.last_count(self) -> Int { @counts[batches_in_year - 1][batch_size - 1] }
 
-pub inline fn Quiz.ask(self, method: Method, start: NewYear, edit replies: Replies) {
-  method.all_to_days(@dates, start, edit replies.counts)
-  method.all_to_dates(@counts, start, edit replies.dates)
-}
-
-pub simd fn Quiz.is_passed(self, all_replies: AllReplies) -> Bool {
+pub simd fn Quiz.is_passed(self, replies: Replies) -> Bool {
   var differences = [i32(0); batch_size]
   for batch in 0..batches_in_year {
-    for i in 0..3 {
-      for k in 0..batch_size {
-        differences[k] |= all_replies[i].counts[batch][k] ^ @counts[batch][k]
-        differences[k] |= all_replies[i].dates[batch][k] ^ @dates[batch][k]
-      }
+    for k in 0..batch_size {
+      differences[k] |= replies.counts[batch][k] ^ @counts[batch][k]
+      differences[k] |= replies.dates[batch][k] ^ @dates[batch][k]
     }
   }
 
