@@ -35,6 +35,9 @@ fn years_between(first: Year, last: Year) -> Years {
 }
 
 fn check_years(years: Years) {
+  // It only says that all is well once the check has passed.
+  claim before Console.print(_) { check.check(years) returned _ }
+
   dates = check.check(years)
   Console.print("Checked {dates.with_commas()} dates, in the years {years.first} to {years.last}.")
   Console.print("All three methods agree, and every date comes back from its day count.")
@@ -57,6 +60,11 @@ fn compare(earlier: Path, later: Path) {
 }
 
 fn perform(command: Command) {
+  // The years that are checked are the ones that were asked for.
+  claim if succeeds and command is :check(first, last) | :run(first, last, _) {
+    any check.check(years) returned _ { years.first == first and years.last == last }
+  }
+
   match command {
     :check(first, last) => check_years(years_between(first, last))
     :run(first, last, options) => run(years_between(first, last), options)
@@ -69,6 +77,14 @@ fn report_error(exit_code: u8, message: Str) -> u8 {
 }
 
 fn main() -> u8 {
+  // It exits with 1 after a wrong answer, and at no other time.
+  claim (result == 1) == check.check failed _
+
+  // Nothing is timed or saved until the check has passed.
+  claim before bench.measure { check.check returned _ and check.check never failed _ }
+  claim before reports.add_run { check.check returned _ and check.check never failed _ }
+  claim never uses files except [files.read, reports.add_run]
+
   perform(cli.read<Command>("datebench")) catch failure {
     return match failure {
       cli.Error(e) => cli.report(e)
