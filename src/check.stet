@@ -5,7 +5,8 @@
 // skipped. A year goes in batches, as the timed dates do, unless it's too far off to pack.
 import parallel
 import ./asking { Answers, Ask }
-import ./calendar { Date, Year, days_in_month }
+import ./calendar { Date, Year, days_in_month, is_leap }
+import ./counting { count_of, days_before_month, new_year_count, year_length }
 import ./lanes { batch_size }
 import ./methods { Method }
 import ./packed { PackedYear }
@@ -28,15 +29,87 @@ pub Mismatch is Shown {
 }
 
 // A run of years that one core checks.
-data Part { start: NewYear, last: Year }
+data Part { start: NewYear, last: Year } where start.year <= last
+
+// Nothing is known of what `Ask` answers, so code can only prove these two by asking and looking.
+spec fn passes_quiz(method: Method, year: Int) -> Bool {
+  any questions: Quiz {
+    any start: NewYear {
+      any room: Replies {
+        questions.is_for(year)
+          and questions.is_answered_by(Ask.whole_year(method, questions, start, room))
+      }
+    }
+  }
+}
+
+spec fn converts_singly(method: Method, date: Date) -> Bool {
+  any start: NewYear {
+    Ask.one_date(method, date, count_of(date), start) is Answers { day_count, date: some(answer) }
+      and day_count == count_of(date)
+      and answer == date
+  }
+}
+
+// Whether every method gave the right answer for every date in this year, in both directions.
+spec fn is_checked(year: Int) -> Bool {
+  opaque
+
+  every method: Method {
+    if packed.min_year <= year <= packed.max_year {
+      passes_quiz(method, year)
+    } else {
+      every date: Date {
+        if date.year == year { converts_singly(method, date) }
+      }
+    }
+  }
+}
 
 // Returns how many dates were checked, or fails with the earliest one that was converted wrongly.
-pub fn check(years: Years) -> Int fails Mismatch { parallel.map(split(years), check_part).sum() }
+pub fn check(years: Years) -> Int fails Mismatch {
+  claim if succeeds {
+    every year in years.first..=years.last { is_checked(year) }
+  }
+
+  claim if succeeds {
+    result == new_year_count(years.last + 1) - new_year_count(years.first)
+  }
+
+  parts = split(years)
+  counts = parallel.map(parts, check_part)
+  prove every i in 0..parts.size {
+    counts[i] == new_year_count(parts[i].last + 1) - new_year_count(parts[i].start.year)
+      and every year in parts[i].start.year..=parts[i].last { is_checked(year) }
+  }
+
+  prove every i in 0..parts.size {
+    every year in years.first..=parts[i].last { is_checked(year) }
+  }
+
+  prove every i in 0..parts.size {
+    counts[..i + 1].sum() == new_year_count(parts[i].last + 1) - new_year_count(years.first)
+  }
+
+  counts.sum()
+}
+
+// Whether the parts follow each other from the first year through the last, with none left out.
+spec fn are_parts_of(parts: [Part], first: Int, last: Int) -> Bool {
+  if parts.size == 0 { return last == first - 1 }
+  parts[0].start.year == first
+    and parts[parts.size - 1].last == last
+    and every i in 1..parts.size { parts[i].start.year == parts[i - 1].last + 1 }
+}
 
 fn split(years: Years) -> List<Part> {
+  claim are_parts_of(result, years.first, years.last)
+
   part_size = (years.last - years.first + 1).ceil_div(max_parts)
   var parts = List<Part>(), start = walk.epoch
   for first in years.first..=years.last by part_size {
+    invariant are_parts_of(parts, years.first, first - 1)
+
     start = start.walk_to(first)
     parts.push(Part { start, last: min(first + part_size - 1, years.last) })
   }
@@ -47,9 +120,21 @@ fn split(years: Years) -> List<Part> {
 // The walk moves along with the year. Setting out from 1970 for each date would make the time grow
 // with the square of the range.
 fn check_part(part: Part) -> Int {
+  claim if succeeds {
+    every year in part.start.year..=part.last { is_checked(year) }
+  }
+
+  claim if succeeds {
+    result == new_year_count(part.last + 1) - new_year_count(part.start.year)
+  }
+
   var start = part.start, day_count = part.start.day_count
   var questions = Quiz {}, replies = Replies {}
-  for year in part.start.year..=part.last {
+  for year in part.start.year..part.last + 1 {
+    invariant day_count == new_year_count(year)
+    invariant every earlier in part.start.year..year { is_checked(earlier) }
+
+    proof year_length(year)
     start = start.walk_to(year)
     if PackedYear.of(year) is some(packed_year) {
       questions.set_year(packed_year, day_count)
@@ -65,8 +150,17 @@ fn check_part(part: Part) -> Int {
 
 // Puts one year's quiz to each method. Returns the room for the replies, to be used again.
 inline fn check_batches(questions: Quiz, start: NewYear, take room: Replies) -> Replies {
+  proved require questions.is_for(start.year)
+  claim if succeeds {
+    every method: Method { passes_quiz(method, start.year) }
+  }
+
   var mismatches = List<Mismatch>()
-  for method in Method.all {
+  for i, method in Method.all {
+    invariant if mismatches.is_empty() {
+      every j in 0..i { passes_quiz(Method.all[j], start.year) }
+    }
+
     room = Ask.whole_year(method, questions, start, room)
     if not questions.is_passed(room) { mismatches.push(first_mismatch(method, questions, room)) }
   }
@@ -75,13 +169,34 @@ inline fn check_batches(questions: Quiz, start: NewYear, take room: Replies) -> 
   room
 }
 
+spec fn converts_up_to(year: Int, end_count: Int) -> Bool {
+  every method: Method {
+    every date: Date {
+      if date.year == year and count_of(date) < end_count { converts_singly(method, date) }
+    }
+  }
+}
+
 // Checks one year, whose first day should have this count. Returns the next year's first count.
 fn check_singly(start: NewYear, first_count: Int) -> Int {
+  proved require first_count == new_year_count(start.year)
+  claim if succeeds {
+    converts_up_to(start.year, result) and result == new_year_count(start.year + 1)
+  }
+
   var day_count = first_count
-  for month in 1..=12 {
-    for day in 1..=days_in_month(start.year, month) {
+  for month in 1..13 {
+    invariant day_count == first_count + days_before_month(is_leap(start.year), month)
+    invariant converts_up_to(start.year, day_count)
+
+    for day in 1..days_in_month(start.year, month) + 1 {
+      invariant day_count == first_count + days_before_month(is_leap(start.year), month) + day - 1
+      invariant converts_up_to(start.year, day_count)
+
       date = Date(start.year, month, day)
-      for method in Method.all {
+      for i, method in Method.all {
+        invariant every j in 0..i { converts_singly(Method.all[j], date) }
+
         actual = Ask.one_date(method, date, day_count, start)
         if actual != (Answers { day_count, date }) {
           fail Mismatch { method, date, day_count, actual }

@@ -1,9 +1,10 @@
 // The rules in SPEC.md, proved for every method and every date. They hold wherever the walk starts.
 import ./calendar { Date, DayCount, Year, days_in_month }
-import ./counting { counts_differ, year_length }
+import ./counting { count_of, counts_differ, new_year_count, year_length }
 import ./lanes { batch_size }
 import ./methods { Method }
 import ./packed { Converted, Counts, Dates, are_counts_of, are_dates_of, pack, unpack }
+import ./quiz { Quiz, Replies }
 import ./walk { NewYear }
 
 pub proof fn dates_round_trip(method: Method, start: NewYear, date: Date) {
@@ -76,4 +77,18 @@ pub proof fn batch_dates_agree(counts: Counts, dates: Converted, k: Int) {
 pub proof fn packing_loses_nothing(date: Date) {
   require packed.min_year <= date.year <= packed.max_year
   claim unpack(pack(date)) == date
+}
+
+// `check` claims that each method passed a quiz for each year that can be packed. This shows that
+// it was then asked about every date in that year, and gave the walk's answers.
+pub proof fn quizzes_leave_no_date_out(questions: Quiz, replies: Replies, date: Date) {
+  require questions.is_for(date.year), questions.is_answered_by(replies)
+
+  spec day_of_year = count_of(date) - new_year_count(date.year)
+  spec batch = day_of_year / batch_size
+  spec k = day_of_year % batch_size
+  claim unpack(questions.dates[batch][k]) == date and replies.counts[batch][k] == walk.to_days(date)
+  claim questions.counts[batch][k] == walk.to_days(date) and unpack(replies.dates[batch][k]) == date
+
+  if unpack(questions.dates[batch][k]) is some(asked) { counts_differ(asked, date) }
 }
