@@ -10,7 +10,7 @@ import ./counting { count_of, days_before_month, new_year_count, year_length }
 import ./lanes { batch_size }
 import ./methods { Method }
 import ./packed { PackedYear }
-import ./quiz { Quiz, Replies, batches_in_year }
+import ./quiz { AllReplies, Quiz, Replies, batches_in_year }
 import ./walk { NewYear }
 
 // Enough parts to keep every core busy until the end.
@@ -32,11 +32,13 @@ pub Mismatch is Shown {
 data Part { start: NewYear, last: Year } where start.year <= last
 
 // Nothing is known of what `Ask` answers, so code can only prove these two by asking and looking.
+// No right answer is in the room beforehand, so the method has to write each one.
 spec fn passes_quiz(method: Method, year: Int) -> Bool {
   any questions: Quiz {
     any start: NewYear {
       any room: Replies {
         questions.is_for(year)
+          and room.are_before(year)
           and questions.is_answered_by(Ask.whole_year(method, questions, start, room))
       }
     }
@@ -129,16 +131,17 @@ fn check_part(part: Part) -> Int {
   }
 
   var start = part.start, day_count = part.start.day_count
-  var questions = Quiz {}, replies = Replies {}
+  var questions = Quiz {}, all_replies: AllReplies = [Replies {}; 3]
   for year in part.start.year..part.last + 1 {
     invariant day_count == new_year_count(year)
     invariant every earlier in part.start.year..year { is_checked(earlier) }
+    invariant every replies in all_replies { replies.are_before(max(year, packed.min_year)) }
 
     proof year_length(year)
     start = start.walk_to(year)
     if PackedYear.of(year) is some(packed_year) {
       questions.set_year(packed_year, day_count)
-      replies = check_batches(questions, start, replies)
+      check_batches(questions, start, edit all_replies)
       day_count = questions.last_count() + 1
     } else {
       day_count = check_singly(start, day_count)
@@ -148,25 +151,30 @@ fn check_part(part: Part) -> Int {
   day_count - part.start.day_count
 }
 
-// Puts one year's quiz to each method. Returns the room for the replies, to be used again.
-inline fn check_batches(questions: Quiz, start: NewYear, take room: Replies) -> Replies {
+// Puts one year's quiz to each method.
+inline fn check_batches(questions: Quiz, start: NewYear, edit all_replies: AllReplies) {
   proved require questions.is_for(start.year)
+  proved require every replies in all_replies { replies.are_before(start.year) }
   claim if succeeds {
     every method: Method { passes_quiz(method, start.year) }
+      and every replies in all_replies { replies.are_before(start.year + 1) }
   }
 
-  var mismatches = List<Mismatch>()
+  spec stale = all_replies
   for i, method in Method.all {
-    invariant if mismatches.is_empty() {
-      every j in 0..i { passes_quiz(Method.all[j], start.year) }
+    invariant every j in 0..3 {
+      all_replies[j]
+        == if j < i { Ask.whole_year(Method.all[j], questions, start, stale[j]) } else { stale[j] }
     }
 
-    room = Ask.whole_year(method, questions, start, room)
-    if not questions.is_passed(room) { mismatches.push(first_mismatch(method, questions, room)) }
+    all_replies[i] = Ask.whole_year(method, questions, start, all_replies[i])
   }
 
-  if mismatches.min_by(mismatch => mismatch.day_count) is some(earliest) { fail earliest }
-  room
+  if not questions.is_passed(all_replies) { fail earliest_mismatch(questions, all_replies) }
+  prove every i in 0..3 { passes_quiz(Method.all[i], start.year) }
+  prove every i in 0..3 { all_replies[i].are_before(start.year + 1) } by {
+    quiz.right_replies_go_stale(questions, all_replies[i], start.year)
+  }
 }
 
 spec fn converts_up_to(year: Int, end_count: Int) -> Bool {
@@ -210,18 +218,21 @@ fn check_singly(start: NewYear, first_count: Int) -> Int {
   day_count
 }
 
-fn first_mismatch(method: Method, questions: Quiz, replies: Replies) -> Mismatch {
+fn earliest_mismatch(questions: Quiz, all_replies: AllReplies) -> Mismatch {
   for batch in 0..batches_in_year {
     for k in 0..batch_size {
       date = packed.unpack(questions.dates[batch][k]) else panic("a quiz holds only real dates")
       day_count = questions.counts[batch][k]
-      actual = Answers {
-        day_count: replies.counts[batch][k],
-        date: packed.unpack(replies.dates[batch][k]),
-      }
+      for i, method in Method.all {
+        replies = all_replies[i]
+        actual = Answers {
+          day_count: replies.counts[batch][k],
+          date: packed.unpack(replies.dates[batch][k]),
+        }
 
-      if actual != (Answers { day_count, date }) {
-        return Mismatch { method, date, day_count, actual }
+        if actual != (Answers { day_count, date }) {
+          return Mismatch { method, date, day_count, actual }
+        }
       }
     }
   }

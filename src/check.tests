@@ -1,3 +1,4 @@
+import ./calendar { DayCount }
 import ./eras
 import ./faults { Fault, FaultyMethods, wrong_count, wrong_date }
 
@@ -82,4 +83,37 @@ test "a mismatch says what was expected and what came" {
   expect "{mismatch}" == start + "1969-12-31"
   no_date = Mismatch { ..mismatch, actual: Answers { day_count: 1, date: none } }
   expect "{no_date}" == start + "a date that doesn't exist"
+}
+
+// One method leaves the place for this day's count, or its date, as it found it.
+data Skipping { method: Method, day: DayCount, is_count_skipped: Bool }
+
+Skipping is Ask {
+  forward one_date
+
+  fn whole_year(
+    self,
+    method: Method,
+    questions: Quiz,
+    start: NewYear,
+    take room: Replies,
+  ) -> Replies {
+    var replies = Ask.whole_year(method, questions, start, room)
+    if method == @method and questions.counts[0].find(i32(@day)) is some(k) {
+      if @is_count_skipped {
+        replies.counts[0][k] = room.counts[0][k]
+      } else {
+        replies.dates[0][k] = room.dates[0][k]
+      }
+    }
+
+    replies
+  }
+}
+
+test "an answer that was never written is caught, even if it should have been 0" {
+  method = each(Method.all)
+  with Ask = Skipping { method, day: each(0, 365), is_count_skipped: each(true, false) } {
+    expect check(Years { first: 1970, last: 2569 }) fails Mismatch { .. }
+  }
 }

@@ -1,7 +1,7 @@
 // One year's dates and their day counts, in batches, for the check to put to each method. They're
 // counted off from the calendar, with no help from any method.
 import ./calendar { Year, days_in_month, days_in_year }
-import ./counting { days_before_month, new_year_count }
+import ./counting { days_before_month, new_year_count, year_length }
 import ./lanes { batch_size }
 import ./packed { Converted, Counts, Dates, PackedYear, month_unit, stands_for, year_unit }
 
@@ -13,10 +13,23 @@ pub data Quiz {
   counts: [Counts; batches_in_year] = [[0; batch_size]; batches_in_year],
 }
 
-// What a method made of a quiz's dates, and of its counts.
+// What a method made of a quiz's dates, and of its counts. Until then, they're wrong for any quiz.
 pub data Replies {
-  counts: [Converted; batches_in_year] = [[0; batch_size]; batches_in_year],
-  dates: [Converted; batches_in_year] = [[0; batch_size]; batches_in_year],
+  counts: [Converted; batches_in_year] = [[i32.min_value(); batch_size]; batches_in_year],
+  dates: [Converted; batches_in_year] = [[i32.min_value(); batch_size]; batches_in_year],
+}
+
+// In the order of Method.all. Each method writes over its own replies from the year before. If they
+// shared them, one that wrote nothing would pass with another's answers.
+pub type AllReplies = [Replies; 3]
+
+// Whether every reply is earlier than this year, so that none is right for its quiz.
+pub spec fn Replies.are_before(self, year: Int) -> Bool {
+  every batch in 0..batches_in_year {
+    every k in 0..batch_size {
+      @counts[batch][k] < new_year_count(year) and @dates[batch][k] < year_unit * year
+    }
+  }
 }
 
 type DayOfYear = i32 where 0 <= it <= 365
@@ -74,6 +87,13 @@ spec fn Quiz.is_right_at(self, replies: Replies, batch: Int, k: Int) -> Bool {
   replies.counts[batch][k] == @counts[batch][k] and replies.dates[batch][k] == @dates[batch][k]
 }
 
+pub proof fn right_replies_go_stale(questions: Quiz, replies: Replies, year: Int) {
+  require questions.is_for(year), questions.is_answered_by(replies)
+  claim replies.are_before(year + 1)
+
+  year_length(year)
+}
+
 spec fn is_day_of_year(month_and_day: Int, day_of_year: Int, leap_days: Int) -> Bool {
   (month, day) = (month_and_day / month_unit, month_and_day % month_unit)
   1 <= month <= 12
@@ -127,22 +147,49 @@ pub simd fn Quiz.set_year(edit self, year: PackedYear, first_count: Int) {
 
 pub fn Quiz.last_count(self) -> Int { @counts[batches_in_year - 1][batch_size - 1] }
 
-pub simd fn Quiz.is_passed(self, replies: Replies) -> Bool {
-  claim result == @is_answered_by(replies)
+// Whether a lane is right in the first n rows of replies, taking each batch's three together.
+spec fn Quiz.is_lane_right(self, all_replies: AllReplies, k: Int, n: Int) -> Bool {
+  opaque
+
+  require 0 <= k < batch_size
+
+  every batch in 0..batches_in_year {
+    every i in 0..3 {
+      if 3 * batch + i < n { @is_right_at(all_replies[i], batch, k) }
+    }
+  }
+}
+
+proof fn one_more_row(questions: Quiz, all_replies: AllReplies, batch: Int, i: Int, k: Int) {
+  require 0 <= batch < batches_in_year, 0 <= i < 3, 0 <= k < batch_size
+  claim questions.is_lane_right(all_replies, k, 3 * batch + i + 1)
+    == (questions.is_lane_right(all_replies, k, 3 * batch + i)
+      and questions.is_right_at(all_replies[i], batch, k))
+}
+
+pub simd fn Quiz.is_passed(self, all_replies: AllReplies) -> Bool {
+  claim result == every i in 0..3 { @is_answered_by(all_replies[i]) }
 
   var differences = [i32(0); batch_size]
   for batch in 0..batches_in_year {
     invariant every k in 0..batch_size {
-      (differences[k] == 0) == every b in 0..batch { @is_right_at(replies, b, k) }
+      (differences[k] == 0) == @is_lane_right(all_replies, k, 3 * batch)
     }
 
-    for k in 0..batch_size {
-      invariant every j in 0..batch_size {
-        (differences[j] == 0) == every b in 0..batch + Int(j < k) { @is_right_at(replies, b, j) }
+    for i in 0..3 {
+      invariant every k in 0..batch_size {
+        (differences[k] == 0) == @is_lane_right(all_replies, k, 3 * batch + i)
       }
 
-      differences[k] |= replies.counts[batch][k] ^ @counts[batch][k]
-      differences[k] |= replies.dates[batch][k] ^ @dates[batch][k]
+      for k in 0..batch_size {
+        invariant every j in 0..batch_size {
+          (differences[j] == 0) == @is_lane_right(all_replies, j, 3 * batch + i + Int(j < k))
+        }
+
+        proof one_more_row(self, all_replies, batch, i, k)
+        differences[k] |= all_replies[i].counts[batch][k] ^ @counts[batch][k]
+        differences[k] |= all_replies[i].dates[batch][k] ^ @dates[batch][k]
+      }
     }
   }
 
