@@ -11,7 +11,11 @@ const runs_needed = 6
 // One method's times, for one range and direction.
 data Entry { method: Method, case: Case }
 
-fn beats(entry: Entry, other: Entry) -> Bool { entry.case.compare(other.case) is :faster(_) }
+// Times are compared round by round. If the machine's speed changes, a method can win most rounds
+// and still have the higher median, which is the time that's shown.
+fn beats(entry: Entry, other: Entry) -> Bool {
+  entry.case.compare(other.case) is :faster(_) and entry.case.median() < other.case.median()
+}
 
 // Returns the method that clearly beat each of the others, if there is one.
 fn winner(entries: [Entry]) -> Method? {
