@@ -17,8 +17,24 @@ fn beats(entry: Entry, other: Entry) -> Bool {
   entry.case.compare(other.case) is :faster(_) and entry.case.median() < other.case.median()
 }
 
+// extra/timing calls a case faster if it's over 5% so, in too many rounds for it to be chance.
+spec fn clearly_beat(case: Case, other: Case) -> Bool {
+  case.compare(other) is :faster(_) and case.median() < other.median()
+}
+
+spec fn beat_the_rest(entries: [Entry], entry: Entry) -> Bool {
+  every other in entries {
+    other.method == entry.method or clearly_beat(entry.case, other.case)
+  }
+}
+
 // Returns the method that clearly beat each of the others, if there is one.
 fn winner(entries: [Entry]) -> Method? {
+  claim (result is none) == every entry in entries { not beat_the_rest(entries, entry) }
+  claim if result is some(method) {
+    any entry in entries { entry.method == method and beat_the_rest(entries, entry) }
+  }
+
   entries.first_where(entry => {
     entries.all(other => other.method == entry.method or beats(entry, other))
   })?.method
@@ -28,12 +44,26 @@ fn time_text(ns: F64) -> Text { "{ns.to_fixed(2).with_commas()} ns" }
 
 fn spread_text(case: Case) -> Text { "{(100.0 * case.relative_spread()).to_fixed(1)}%" }
 
-fn row(report: Report, range: Range, direction: Direction) -> List<Text> {
-  entries = Method.all.map(method => {
-    case = report.get(case_name(range, direction, method)) else panic("every case is timed")
-    Entry { method, case }
-  })
+fn case_of(report: Report, range: Range, direction: Direction, method: Method) -> Case {
+  claim result.name == case_name(range, direction, method)
 
+  report.get(case_name(range, direction, method)) else panic("every case is timed")
+}
+
+fn row(report: Report, range: Range, direction: Direction) -> List<Text> {
+  // The last cell names a method just when it clearly beat both of the others.
+  claim every method: Method {
+    (result.last() == method.name) == every other: Method {
+      other == method
+        or clearly_beat(
+          case_of(report, range, direction, method),
+          case_of(report, range, direction, other),
+        )
+    }
+  }
+
+  entries =
+    Method.all.map(method => Entry { method, case: case_of(report, range, direction, method) })
   var cells: List<Text> = [range.name, "{range.first} to {range.last}", direction.title]
   for entry in entries {
     cells.extend([time_text(entry.case.median()), spread_text(entry.case)])
