@@ -44,6 +44,19 @@ fn check_years(years: Years) {
 }
 
 fn run(years: Years, options: Run) {
+  claim before bench.measure(_, time) { time == options.time }
+
+  // What was measured is saved once, in the file that was named.
+  claim before reports.add_run(path, added) {
+    path == options.save.path()
+      and last bench.measure returned measured
+      and identical(added, measured)
+  }
+
+  claim if succeeds {
+    reports.add_run.calls.size == 1 and reports.add_run returned _
+  }
+
   reports.check_destination(options.save.path())
   check_years(years)
   ranges: List<Range> = if options.only is some(range) { [range] } else { Range.all }

@@ -43,6 +43,18 @@ test "run checks, times and saves" with scenarios {
   })
 }
 
+test "run times every range unless it's given one" with scenarios {
+  with_tool(() => {
+    only = each("", "small", "medium", "wide")
+    option = if only == "" { "" } else { " --only {only}" }
+    lines = run_command("run 0 0 --save a.json{option}").stdout.lines().map(line => copy line)
+    for range in ["small", "medium", "wide"] {
+      expect lines.count(line => line.starts_with(range))
+        == if only == "" or only == range { 2 } else { 0 }
+    }
+  })
+}
+
 test "run refuses options that make no sense" with scenarios {
   with_tool(() => {
     result = run_command(
@@ -89,6 +101,14 @@ test "a file that isn't a report is refused at once, and left alone" with scenar
     expect result.exit_code == 2 and result.stdout == ""
     expect result.stderr.starts_with("datebench: a.json isn't a datebench report: ")
     expect read_file("a.json") == contents
+  })
+}
+
+test "if the save fails, the times are still printed" with scenarios {
+  with_tool(() => {
+    result = run_command("run 0 0 --only small --save missing/a.json")
+    expect result.exit_code == 2 and result.stdout.ends_with("unclear\n")
+    expect result.stderr == "datebench: missing/a.json: no such file or folder\n"
   })
 }
 

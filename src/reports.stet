@@ -26,14 +26,37 @@ pub fn check_destination(path: Path) {
   if io.exists(path) { _ = read_runs(path) }
 }
 
+// Takes what a file holds, which is none if it's missing, and returns it with one more run.
+fn with_run(name: Str, contents: [u8]?, run: timing.Report) -> Saved {
+  // Only a report is added to, and it keeps every run that it had.
+  claim if succeeds and contents is some(saved) {
+    json.decode_saved<Saved>(saved) succeeds
+      and identical(result.runs, json.decode_saved<Saved>(saved).runs + [run])
+  }
+
+  claim if contents is none { succeeds and identical(result.runs, [run]) }
+
+  var runs = if contents is some(saved) { decode(name, saved) } else { List<timing.Report>() }
+  runs.push(run)
+  Saved { runs }
+}
+
 // Adds a run to the file, which is made if it's missing. Returns how many runs it then has.
 pub fn add_run(path: Path, run: timing.Report) -> Size {
+  claim never uses files except [io.update]
+  claim before io.update(updated) { updated == path }
+
   var count: Size = 0
   io.update(path, contents => {
-    var runs = if contents is some(saved) { decode("{path}", saved) } else { List<timing.Report>() }
-    runs.push(run)
-    count = runs.size
-    json.encode(Saved { runs }).into_bytes()
+    claim if succeeds {
+      any with_run(_, found, added) returned saved {
+        found == contents and identical(added, run) and json.spells(result, saved)
+      }
+    }
+
+    saved = with_run("{path}", contents, run)
+    count = saved.runs.size
+    json.encode(saved).into_bytes()
   })
 
   count

@@ -1,0 +1,37 @@
+import system { FakeDisk }
+
+with Fs, Disk, FileInfo, FileControl = FakeDisk.new()
+
+type FewRuns = List<timing.Report> where 1 <= it.size <= 4
+
+fn one_run() -> timing.Report {
+  timing.Report { cases: [timing.Case { name: "a", samples_ns: [0.1, 1.0 / 3.0] }] }
+}
+
+// A time may be NaN, which isn't equal to itself, so the runs are compared as they're written.
+test "runs read back as they were saved, in order" (runs: FewRuns) {
+  for i, run in runs { expect add_run("a.json", run) == i + 1 }
+  expect json.encode(read_runs("a.json")) == json.encode(runs)
+}
+
+test "no digit of a time is lost" {
+  _ = add_run("a.json", one_run())
+  _ = add_run("a.json", one_run())
+  expect read_runs("a.json") == [one_run(), one_run()]
+}
+
+// The last three are nearly reports, but have something that saving them again would drop.
+test "a file that turns up during the run, and isn't a report, is left alone" {
+  contents = each(
+    "",
+    "notes",
+    `{"runs":[]} and more`,
+    `{"runs":[{"cases":[],"note":"keep this"}]}`,
+    `{"runs":[{"cases":[]}],"runs":[]}`,
+  )
+
+  check_destination("a.json")
+  io.save("a.json", contents)
+  expect add_run("a.json", one_run()) fails NotAReport { .. }
+  expect io.read_text("a.json") == contents
+}
