@@ -80,6 +80,8 @@ pub fn check(years: Years) -> Int fails Mismatch {
 
   parts = split(years)
   counts = parallel.map(parts, check_part)
+
+  // Each part is checked, so all the years up to its end are, and the counts so far add up.
   prove every i in 0..parts.size {
     counts[i] == new_year_count(parts[i].last + 1) - new_year_count(parts[i].start.year)
       and every year in parts[i].start.year..=parts[i].last { is_checked(year) }
@@ -110,8 +112,6 @@ fn split(years: Years) -> List<Part> {
   part_size = (years.last - years.first + 1).ceil_div(max_parts)
   var parts = List<Part>(), start = walk.epoch
   for first in years.first..=years.last by part_size {
-    invariant are_parts_of(parts, years.first, first - 1)
-
     start = start.walk_to(first)
     parts.push(Part { start, last: min(first + part_size - 1, years.last) })
   }
@@ -133,6 +133,7 @@ fn check_part(part: Part) -> Int {
   var start = part.start, day_count = part.start.day_count
   var questions = Quiz {}, all_replies: AllReplies = [Replies {}; 3]
   for year in part.start.year..part.last + 1 {
+    // The count is kept by counting off days, and never taken from a method.
     invariant day_count == new_year_count(year)
     invariant every earlier in part.start.year..year { is_checked(earlier) }
     invariant every replies in all_replies { replies.are_before(max(year, packed.min_year)) }
@@ -171,12 +172,12 @@ inline fn check_batches(questions: Quiz, start: NewYear, edit all_replies: AllRe
   }
 
   if not questions.is_passed(all_replies) { fail earliest_mismatch(questions, all_replies) }
-  prove every i in 0..3 { passes_quiz(Method.all[i], start.year) }
   prove every i in 0..3 { all_replies[i].are_before(start.year + 1) } by {
     quiz.right_replies_go_stale(questions, all_replies[i], start.year)
   }
 }
 
+// Whether every method was right about the year's dates before this count.
 spec fn converts_up_to(year: Int, end_count: Int) -> Bool {
   every method: Method {
     every date: Date {

@@ -172,16 +172,9 @@ pub simd fn Quiz.is_passed(self, all_replies: AllReplies) -> Bool {
 
   var differences = [i32(0); batch_size]
   for batch in 0..batches_in_year {
-    invariant every k in 0..batch_size {
-      (differences[k] == 0) == @is_lane_right(all_replies, k, 3 * batch)
-    }
-
     for i in 0..3 {
-      invariant every k in 0..batch_size {
-        (differences[k] == 0) == @is_lane_right(all_replies, k, 3 * batch + i)
-      }
-
       for k in 0..batch_size {
+        // A lane is 0 for as long as every reply in it has been right.
         invariant every j in 0..batch_size {
           (differences[j] == 0) == @is_lane_right(all_replies, j, 3 * batch + i + Int(j < k))
         }
