@@ -36,8 +36,8 @@ adds the times to the report that you name.
 
 A time is the median of many rounds, for one date. The spread is their interquartile range, as a
 share of the median. A winner has to be over 5% faster than each other method, in too many rounds
-for it to be chance. It depends on the processor: without AVX-512, eras wins both ways. `--only small`
-times just one range, and `--time 50ms` shortens each measurement.
+for it to be chance, and has to have the lowest time. It depends on the processor: without AVX-512,
+eras wins both ways. `--only small` times just one range, and `--time 50ms` shortens each measurement.
 
 To compare two builds, keep a report for each. Run them in turn at least six times each, since with
 fewer runs no change is called clear.
@@ -61,9 +61,29 @@ These hold for all three methods, and every date in the years -2,147,483,648 to 
 Each method's batches give those same answers too, for every date and count that can be packed, in
 any order. They also finish and never crash.
 
+These are proved of the tool around them. Each says where its proof stops.
+- **The check** passes only if each method was asked about every date in the years that you gave, in
+  both directions, and wrote the right answer. The number of dates that it prints is right too. This
+  doesn't rely on the methods' being right: it holds whatever they answer, as long as the same
+  question gets the same answer. That right answers do pass is only tested.
+- **A wrong answer** that the check finds makes the tool exit with 1, and nothing else does. Nothing
+  is timed or saved until the check has passed. Which wrong answer is reported is only tested.
+- **A method's name** runs that method's conversions, and not another's, when it's checked and when
+  it's timed. Its time is recorded under that name, and the timed walk sets out from 1970. Which dates
+  it's timed on, dividing to get the time for one date, and the column that it's put in are only tested.
+- **A winner** is named just when it has a lower time than both of the others, and extra/timing calls
+  it faster than both. That this means over 5% faster, and not by chance, is only tested.
+- **Saving** changes only the file that you named, and only if that's missing or is a report. What's
+  written is every run that was read from it, and then the new one. Replacing the file safely is
+  left to the standard library, and is only tested here.
+
 ## What's only tested
-- That `check` visits every date, and catches a wrong answer from any method. `slow/all_batches.sh`
-  runs it on every year that can be packed.
-- The timing, the choice of a winner, the comparison and all that's printed.
-- That saving keeps the earlier runs, even with two runs at once, a kill or a power cut, and leaves
-  alone a file that isn't a report.
+Besides what's named above:
+- That a save keeps the earlier runs with two runs at once, a kill or a power cut.
+- That the walk's time grows with the distance from 1970.
+- Reading the command line, the exit code 2, the comparison, and the wording and layout of all that's
+  printed.
+- That the check, the timing and the printing don't crash. Their indexes and sums are checked as the
+  tool runs, and one that failed would stop it with 101.
+
+`slow/all_batches.sh` runs the built tool's check on every year that can be packed.
