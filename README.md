@@ -67,7 +67,9 @@ These are proved of the tool around them. Each says where its proof stops.
   doesn't rely on the methods' being right: it holds whatever they answer, as long as the same
   question gets the same answer. That right answers do pass is only tested.
 - **A wrong answer** that the check finds makes the tool exit with 1, and nothing else does. Nothing
-  is timed or saved until the check has passed. Which wrong answer is reported is only tested.
+  is timed or saved until the check has passed. It exits with 0 only if the command ran to its end,
+  or it printed help. Which wrong answer is reported, and that a good command isn't refused, are only
+  tested.
 - **A method's name** runs that method's conversions, and not another's, when it's checked and when
   it's timed. Its time is recorded under that name, and the timed walk sets out from 1970. Which dates
   it's timed on, dividing to get the time for one date, and the column that it's put in are only tested.

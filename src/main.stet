@@ -93,6 +93,11 @@ fn main() -> u8 {
   // It exits with 1 after a wrong answer, and at no other time.
   claim (result == 1) == check.check failed _
 
+  // It exits with 0 only after doing all that the command line asked, which may be to print help.
+  claim result != 0
+    or cli.report returned 0
+    or any cli.read<Command>(_) returned command { perform(command) returned _ }
+
   // Nothing is timed or saved until the check has passed.
   claim before bench.measure { check.check returned _ and check.check never failed _ }
   claim before reports.add_run { check.check returned _ and check.check never failed _ }
