@@ -140,6 +140,23 @@ test "with fewer runs, it asks for more" {
   expect text.contains("not clear") and text.ends_with("at least 6 times each.\n")
 }
 
+// Takes the time of one case in each run.
+fn runs_taking(times: [F64]) -> List<Report> { times.flat_map(ns => runs_of(1, "a", ns)) }
+
+// The line for the case that's named "a".
+fn line_of(earlier: [Report], later: [Report]) -> Text {
+  text = comparison_text(earlier, later)
+  copy (text.lines().first_where(line => line.starts_with("a ")) else panic("it has a line"))
+}
+
+test "no build is called faster beside a slower time, or slower beside a faster one" {
+  // One build is 10% quicker, but the machine slows down just before its fifth run.
+  plain = runs_taking(List.filled(5, 2.0) + List.filled(4, 4.0))
+  quicker = runs_taking(List.filled(4, 1.8) + List.filled(5, 3.6))
+  expect line_of(plain, quicker).ends_with("  not clear (1.11x faster), was 2.00 ns")
+  expect line_of(quicker, plain).ends_with("  not clear (1.11x slower), was 3.60 ns")
+}
+
 test "a report can't send escape codes to the terminal" {
   expect not comparison_text(runs_of(1, "\u{1b}[2J", 1.0), runs_of(1, "\u{1b}[H", 1.0)).has(0x1b)
 }
