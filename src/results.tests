@@ -157,6 +157,25 @@ test "no build is called faster beside a slower time, or slower beside a faster 
   expect line_of(quicker, plain).ends_with("  not clear (1.11x slower), was 3.60 ns")
 }
 
+// One build's times in this many runs. The machine slows down about halfway through them.
+fn any_runs(count: Int) -> List<Report> {
+  (usual, slow_from) = (sim.one_of([1.0, 1.04, 1.1, 1.5]), count / 2 + Sim.below(3) - 1)
+  runs_taking(List.filled_by(count, i => if i < slow_from { usual } else { 2.0 * usual }))
+}
+
+fn first_number(text: Str) -> F64 {
+  text.words().filter_map(word => word.to_float()).first() else panic("it has a number")
+}
+
+test "a clear change goes the way of the times that are shown" (runs: u8, is_in_turn: Bool) {
+  count = 1 + runs % 30
+  line = line_of(any_runs(count), any_runs(if is_in_turn { count } else { 1 + Sim.below(30) }))
+  (now, before) = line.cut_text(", was ")
+  (time, earlier_time) = (first_number(now), first_number(before else panic("it's in both")))
+  if now.ends_with("faster") { expect time < earlier_time }
+  if now.ends_with("slower") { expect time > earlier_time }
+}
+
 test "a report can't send escape codes to the terminal" {
   expect not comparison_text(runs_of(1, "\u{1b}[2J", 1.0), runs_of(1, "\u{1b}[H", 1.0)).has(0x1b)
 }
