@@ -12,6 +12,7 @@
 - **Is the time per date that of one call, or of many dates in bulk?** It's in bulk, in batches of 64.
 - **What if a method wins most rounds, but has the higher median?** That can happen when the machine's
   speed changes during a run. The winner is then "unclear", so that it never disagrees with the times.
+  For the same reason, `compare` calls such a change between two builds "not clear".
 
 ## Rules that must always hold
 1. A date that's turned into a day count and back is the same date, in negative years too.
@@ -22,6 +23,7 @@
 6. No method is called the winner unless it clearly beat both of the others.
 7. Saving a run never loses a run that was saved before, or overwrites some other file.
 8. A method is never checked or timed under another's name.
+9. No build is called clearly faster beside a slower time, or clearly slower beside a faster one.
 
 ## Other rules
 - While checking, the walk sets out from the start of each date's year, which it reached by walking.

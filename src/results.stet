@@ -1,7 +1,6 @@
 // Picks the winners of a run, and words the results of a run or of a comparison.
-import printf
 import unicode
-import extra/timing { Case, Report }
+import extra/timing { Case, Comparison, Report }
 import ./bench { Direction, Range, case_name }
 import ./methods { Method }
 
@@ -87,14 +86,49 @@ pub fn table_text(report: Report, ranges: [Range]) -> Text {
   unicode.format_table([heading] + rows, alignments)
 }
 
+// One case's times in two builds. Each run's median counts as a round.
+data Change { earlier: Case, later: Case }
+
+// As with a winner, a build can win most rounds and still show the slower time.
+fn Change.verdict(self) -> Comparison {
+  claim (result is :faster(_)) == clearly_beat(@later, @earlier)
+  claim (result is :slower(_))
+    == (@later.compare(@earlier) is :slower(_) and @later.median() > @earlier.median())
+
+  match @later.compare(@earlier) {
+    :faster(ratio) if not (@later.median() < @earlier.median()) => :inconclusive(ratio)
+    :slower(ratio) if not (@later.median() > @earlier.median()) => :inconclusive(ratio)
+    verdict => verdict
+  }
+}
+
+fn case_row(case: Case, change_text: Str) -> List<Text> {
+  runs = case.samples_ns.size
+  spread = if runs > 1 { spread_text(case) } else { "-" }
+  [case.name, time_text(case.median()), time_text(case.best()), spread, "{runs}", change_text]
+}
+
+fn Change.row(self) -> List<Text> {
+  case_row(@later, "{@verdict()}, was {time_text(@earlier.median())}")
+}
+
+// The cases' names come from files, which may be someone else's. A table makes them safe to print.
+fn changes_text(earlier: Report, later: Report) -> Text {
+  heading: List<Text> = ["", "time", "best", "spread", "runs", "since the earlier build"]
+  rows = later.cases.map(case => {
+    earlier_case = earlier.get(case.name) else return case_row(case, "new")
+    Change { earlier: earlier_case, later: case }.row()
+  })
+
+  missing = earlier.cases.filter(case => later.get(case.name) is none)
+  unicode.format_table([heading] + rows, [:left, :right, :right, :right, :right])
+    + unicode.format_table(missing.map(case => ["Missing from the current runs: {case.name}"]), [])
+}
+
 pub fn comparison_text(earlier: [Report], later: [Report]) -> Text {
   var text = "Time per date in the later build, from {later.size.with_noun("run", "runs")}, "
     + "against {earlier.size.with_noun("run", "runs")} of the earlier one:\n"
-
-  // The cases' names come from files, which may be someone else's.
-  for line in timing.compare_runs(earlier, later).lines() {
-    text.add("{printf.replace_control_chars(line)}\n")
-  }
+    + changes_text(timing.merge_runs(earlier), timing.merge_runs(later))
 
   if min(earlier.size, later.size) < runs_needed {
     text.add(

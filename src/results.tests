@@ -128,10 +128,19 @@ fn runs_of(count: Size, name: Str, ns: F64) -> List<Report> {
 test "six runs of each build show a change" {
   expect comparison_text(runs_of(6, "a", 5.0), runs_of(7, "a", 2.0)) == """
     Time per date in the later build, from 7 runs, against 6 runs of the earlier one:
-        a call     best  spread  runs  since the earlier build
+          time     best  spread  runs  since the earlier build
     a  2.00 ns  2.00 ns    0.0%     7  2.50x faster, was 5.00 ns
 
     """
+}
+
+test "a case that only one build has is named" {
+  expect comparison_text(runs_of(1, "a", 5.0), runs_of(1, "b", 1234.5)).contains("""
+              time         best  spread  runs  since the earlier build
+    b  1,234.50 ns  1,234.50 ns       -     1  new
+    Missing from the current runs: a
+
+    """)
 }
 
 test "with fewer runs, it asks for more" {
