@@ -185,6 +185,14 @@ test "a clear change goes the way of the times that are shown" (runs: u8, is_in_
   if now.ends_with("slower") { expect time > earlier_time }
 }
 
+test "a report that's used again is judged by its latest runs" {
+  // The first six were on a busy day. The rest were in turn with the later build, which is slower.
+  baseline = runs_taking(List.filled(6, 4.0) + List.filled(6, 2.0))
+  later = runs_taking(List.filled(6, 2.5))
+  expect line_of(baseline, later).ends_with("  6  1.25x slower, was 2.00 ns")
+  expect line_of(later, baseline).ends_with("  6  1.25x faster, was 2.50 ns")
+}
+
 test "a report can't send escape codes to the terminal" {
   expect not comparison_text(runs_of(1, "\u{1b}[2J", 1.0), runs_of(1, "\u{1b}[H", 1.0)).has(0x1b)
 }
