@@ -193,6 +193,19 @@ test "a report that's used again is judged by its latest runs" {
   expect line_of(later, baseline).ends_with("  6  1.25x faster, was 2.50 ns")
 }
 
+// Puts runs of another range in among these, as `--only` can.
+fn among_others(runs: [Report]) -> List<Report> {
+  runs.flat_map(run => [run] + runs_of(Sim.below(3), "b", 9.0))
+}
+
+test "runs in turn compare the same, whatever else one report holds" (turns: u8, extra_runs: u8) {
+  (earlier, later) = (any_runs(1 + turns % 12), any_runs(1 + turns % 12))
+  older = any_runs(extra_runs % 12)
+  expected = line_of(earlier, later)
+  expect line_of(among_others(older + earlier), among_others(later)) == expected
+  expect line_of(among_others(earlier), among_others(older + later)) == expected
+}
+
 test "a report can't send escape codes to the terminal" {
   expect not comparison_text(runs_of(1, "\u{1b}[2J", 1.0), runs_of(1, "\u{1b}[H", 1.0)).has(0x1b)
 }
