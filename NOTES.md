@@ -13,6 +13,8 @@
 - **What if a method wins most rounds, but has the higher median?** That can happen when the machine's
   speed changes during a run. The winner is then "unclear", so that it never disagrees with the times.
   For the same reason, `compare` calls such a change between two builds "not clear".
+- **Which runs are compared, if one report has more?** Its latest, as many as the other has, for each
+  range. They're paired as if they'd been made in turn. A report holds no dates, so nothing checks that.
 
 ## Rules that must always hold
 1. A date that's turned into a day count and back is the same date, in negative years too.

@@ -40,7 +40,8 @@ for it to be chance, and has to have the lowest time. It depends on the processo
 eras wins both ways. `--only small` times just one range, and `--time 50ms` shortens each measurement.
 
 To compare two builds, keep a report for each. Run them in turn at least six times each, since with
-fewer runs no change is called clear.
+fewer runs no change is called clear. If one report has more runs, only its latest are used, so you
+can keep adding to a baseline.
 
     out/datebench run -400 2400 --save new.json
     out/datebench compare old.json new.json

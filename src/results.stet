@@ -89,6 +89,16 @@ pub fn table_text(report: Report, ranges: [Range]) -> Text {
 // One case's times in two builds. Each run's median counts as a round.
 data Change { earlier: Case, later: Case }
 
+// Runs are compared in pairs, which is only fair if they were made in turn. One report may also
+// hold older runs, so the pairs are counted from the end.
+fn Change.new(earlier: Case, later: Case) -> Change {
+  pairs = min(earlier.samples_ns.size, later.samples_ns.size)
+  Change {
+    earlier: Case { ..earlier, samples_ns: earlier.samples_ns.last_items(pairs) },
+    later: Case { ..later, samples_ns: later.samples_ns.last_items(pairs) },
+  }
+}
+
 // As with a winner, a build can win most rounds and still show the slower time.
 fn Change.verdict(self) -> Comparison {
   claim (result is :faster(_)) == clearly_beat(@later, @earlier)
@@ -117,7 +127,7 @@ fn changes_text(earlier: Report, later: Report) -> Text {
   heading: List<Text> = ["", "time", "best", "spread", "runs", "since the earlier build"]
   rows = later.cases.map(case => {
     earlier_case = earlier.get(case.name) else return case_row(case, "new")
-    Change { earlier: earlier_case, later: case }.row()
+    Change(earlier_case, case).row()
   })
 
   missing = earlier.cases.filter(case => later.get(case.name) is none)
@@ -126,8 +136,8 @@ fn changes_text(earlier: Report, later: Report) -> Text {
 }
 
 pub fn comparison_text(earlier: [Report], later: [Report]) -> Text {
-  var text = "Time per date in the later build, from {later.size.with_noun("run", "runs")}, "
-    + "against {earlier.size.with_noun("run", "runs")} of the earlier one:\n"
+  var text = "Time per date, from the latest runs of each build "
+    + "({later.size} saved of the later one, {earlier.size} of the earlier):\n"
     + changes_text(timing.merge_runs(earlier), timing.merge_runs(later))
 
   if min(earlier.size, later.size) < runs_needed {

@@ -127,9 +127,9 @@ fn runs_of(count: Size, name: Str, ns: F64) -> List<Report> {
 
 test "six runs of each build show a change" {
   expect comparison_text(runs_of(6, "a", 5.0), runs_of(7, "a", 2.0)) == """
-    Time per date in the later build, from 7 runs, against 6 runs of the earlier one:
+    Time per date, from the latest runs of each build (7 saved of the later one, 6 of the earlier):
           time     best  spread  runs  since the earlier build
-    a  2.00 ns  2.00 ns    0.0%     7  2.50x faster, was 5.00 ns
+    a  2.00 ns  2.00 ns    0.0%     6  2.50x faster, was 5.00 ns
 
     """
 }
