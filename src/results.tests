@@ -206,6 +206,12 @@ test "runs in turn compare the same, whatever else one report holds" (turns: u8,
   expect line_of(among_others(earlier), among_others(older + later)) == expected
 }
 
+test "it asks for more runs if a range has too few, even though the reports have six" {
+  earlier = runs_of(3, "a", 1.0) + runs_of(3, "b", 1.0)
+  later = runs_of(3, "a", 5.0) + runs_of(3, "b", 1.0)
+  expect comparison_text(earlier, later).ends_with("at least 6 times each.\n")
+}
+
 test "a report can't send escape codes to the terminal" {
   expect not comparison_text(runs_of(1, "\u{1b}[2J", 1.0), runs_of(1, "\u{1b}[H", 1.0)).has(0x1b)
 }
