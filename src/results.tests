@@ -212,6 +212,14 @@ test "it asks for more runs if a range has too few, even though the reports have
   expect comparison_text(earlier, later).ends_with("at least 6 times each.\n")
 }
 
+test "a large, steady change is either clear, or it asks for more runs" {
+  (earlier, later) = (each(1, 5, 6, 7), each(1, 5, 6, 7))
+  others = runs_of(each(0, 6), "b", 9.0)
+  text = comparison_text(runs_of(earlier, "a", 1.0) + others, others + runs_of(later, "a", 5.0))
+  is_clear = text.contains("  5.00x slower")
+  expect is_clear != text.contains("For a clear answer")
+}
+
 test "a report can't send escape codes to the terminal" {
   expect not comparison_text(runs_of(1, "\u{1b}[2J", 1.0), runs_of(1, "\u{1b}[H", 1.0)).has(0x1b)
 }
