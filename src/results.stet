@@ -135,15 +135,23 @@ fn changes_text(earlier: Report, later: Report) -> Text {
     + unicode.format_table(missing.map(case => ["Missing from the current runs: {case.name}"]), [])
 }
 
-pub fn comparison_text(earlier: [Report], later: [Report]) -> Text {
-  var text = "Time per date, from the latest runs of each build "
-    + "({later.size} saved of the later one, {earlier.size} of the earlier):\n"
-    + changes_text(timing.merge_runs(earlier), timing.merge_runs(later))
+// With `--only`, a case may be in just some of a report's runs.
+fn needs_more_runs(earlier: Report, later: Report) -> Bool {
+  later.cases.any(case => {
+    earlier_case = earlier.get(case.name) else return false
+    min(earlier_case.samples_ns.size, case.samples_ns.size) < runs_needed
+  })
+}
 
-  if min(earlier.size, later.size) < runs_needed {
-    text.add(
-      "\nFor a clear answer, run the two builds in turn, at least {runs_needed} times each.\n"
-    )
+pub fn comparison_text(earlier_runs: [Report], later_runs: [Report]) -> Text {
+  (earlier, later) = (timing.merge_runs(earlier_runs), timing.merge_runs(later_runs))
+  var text = "Time per date, from the latest runs of each build "
+    + "({later_runs.size} saved of the later one, {earlier_runs.size} of the earlier):\n"
+    + changes_text(earlier, later)
+
+  if needs_more_runs(earlier, later) {
+    text.add("\nFor a clear answer, time each range with the two builds in turn, ")
+    text.add("at least {runs_needed} times each.\n")
   }
 
   text
