@@ -50,6 +50,15 @@ expect_exit 0 "$PROGRAM" run 0 0 --time 20ms --only small --save new.json
 expect_exit 0 "$PROGRAM" compare old.json new.json
 [ "$(grep -c '^1970 to 2069, .*, was ' out)" = 6 ]
 
+# Reading a pipe to see whether it holds a report would wait forever.
+mkfifo pipe
+expect_exit 2 timeout 20 "$PROGRAM" run 0 0 --time 1ms --save pipe
+expect_text err "pipe: it's a pipe"
+[ ! -s out ]
+{ timeout 20 "$PROGRAM" run 0 0 --time 1ms --save /dev/stdout 2> err || echo "exit $?"; } | cat > out
+[ "$(cat out)" = "exit 2" ]
+expect_text err "/dev/stdout: it's a pipe"
+
 expect_exit 2 "$PROGRAM" check 1 0
 expect_text err 'the first year is after the last'
 
