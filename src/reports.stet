@@ -23,6 +23,11 @@ pub fn read_runs(path: Path) -> List<timing.Report> { decode("{path}", io.read(p
 
 // Fails if something other than a report is there, which is best found out before a long run.
 pub fn check_destination(path: Path) {
+  // Only an ordinary file is read. A pipe or a terminal could keep it waiting forever.
+  claim before io.read(opened) {
+    opened == path and last io.stat(path) returned some(found) and found.kind is :file
+  }
+
   if io.exists(path) { _ = read_runs(path) }
 }
 
