@@ -28,7 +28,13 @@ pub fn check_destination(path: Path) {
     opened == path and last io.stat(path) returned some(found) and found.kind is :file
   }
 
-  if io.exists(path) { _ = read_runs(path) }
+  if not io.exists(path) { return }
+  stat = io.stat(path) else fail io.error(path, :missing)  // It's a link to nothing.
+  match stat.kind {
+    :file => _ = read_runs(path)
+    :folder => fail io.error(path, :is_folder)
+    else => fail io.error(path, :not_file)
+  }
 }
 
 // Takes what a file holds, which is none if it's missing, and returns it with one more run.

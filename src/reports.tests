@@ -1,3 +1,4 @@
+import file_details
 import system { FakeDisk }
 
 with Fs, Disk, FileInfo, FileControl = FakeDisk.new()
@@ -34,4 +35,19 @@ test "a file that turns up during the run, and isn't a report, is left alone" {
   io.save("a.json", contents)
   expect add_run("a.json", one_run()) fails NotAReport { .. }
   expect io.read_text("a.json") == contents
+}
+
+test "a folder, a device or a link to nothing is refused before the run" {
+  io.make_folders("folder")
+  file_details.make_symlink("gone.json", "link")
+  expect check_destination("folder") fails io.Error { reason: :is_folder, .. }
+  expect check_destination("/dev/null") fails io.Error { reason: :not_file, .. }
+  expect check_destination("link") fails io.Error { reason: :missing, .. }
+}
+
+test "a report can be reached through a link" {
+  _ = add_run("a.json", one_run())
+  file_details.make_symlink("a.json", "link")
+  check_destination("link")
+  expect add_run("link", one_run()) == 2 and read_runs("a.json").size == 2
 }
