@@ -33,7 +33,7 @@
 - While checking, the walk sets out from the start of each date's year, which it reached by walking.
   While it's timed, it sets out from 1970 for every date. A batch starts from the March 1 before that.
 - The check runs the batch functions that are timed. It runs the ones for single dates only in years
-  beyond 4,000,000 either way.
+  beyond 4,000,000 either way. It never sends a batch on a long walk, as the medium and wide ranges do.
 - A time doesn't include packing the dates, or making room for the answers.
 - The check stops at a wrong answer, and reports the earliest. Nothing is then timed or saved.
 - Each range is timed on the same 16,384 dates in every run, spread evenly and shuffled. The walk gets

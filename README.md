@@ -64,18 +64,20 @@ any order. They also finish and never crash.
 
 These are proved of the tool around them. Each says where its proof stops.
 - **The check** passes only if each method was asked about every date in the years that you gave, in
-  both directions, and wrote the right answer. The number of dates that it prints is right too. This
-  doesn't rely on the methods' being right: it holds whatever they answer, as long as the same
-  question gets the same answer. That right answers do pass is only tested.
+  both directions, and wrote the right answer. It counts those dates rightly too. This doesn't rely
+  on the methods' being right: it holds whatever they answer, as long as the same question gets the
+  same answer. That right answers do pass, and that the count is the one printed, are only tested.
 - **A wrong answer** that the check finds makes the tool exit with 1, and nothing else does. Nothing
   is timed or saved until the check has passed. It exits with 0 only if the command ran to its end,
   or it printed help. Which wrong answer is reported, and that a good command isn't refused, are only
   tested.
 - **A method's name** runs that method's conversions, and not another's, when it's checked and when
-  it's timed. Its time is recorded under that name, and the timed walk sets out from 1970. Which dates
-  it's timed on, dividing to get the time for one date, and the column that it's put in are only tested.
+  it's timed. The timed walk sets out from 1970. Which dates it's timed on, dividing to get the time
+  for one date, and showing and saving that time under the right name are only tested.
 - **A winner** is named just when it has a lower time than both of the others, and extra/timing calls
   it faster than both. That this means over 5% faster, and not by chance, is only tested.
+- **A later build** is judged faster just when its time is lower and extra/timing calls it faster, and
+  likewise for slower. Choosing the runs to compare, and printing the verdict, are only tested.
 - **Saving** changes only the file that you named, and only if that's missing or is a report. What's
   written is every run that was read from it, and then the new one. Replacing the file safely is
   left to the standard library, and is only tested here.
@@ -84,8 +86,7 @@ These are proved of the tool around them. Each says where its proof stops.
 Besides what's named above:
 - That a save keeps the earlier runs with two runs at once, a kill or a power cut.
 - That the walk's time grows with the distance from 1970.
-- Reading the command line, the exit code 2, the comparison, and the wording and layout of all that's
-  printed.
+- Reading the command line, the exit code 2, and the wording and layout of all that's printed.
 - That the check, the timing and the printing don't crash. Their indexes and sums are checked as the
   tool runs, and one that failed would stop it with 101.
 
