@@ -104,6 +104,22 @@ test "a file that isn't a report is refused at once, and left alone" with scenar
   })
 }
 
+test "a path that has no folder to save in is refused at once" with scenarios {
+  with_tool(() => {
+    write_file("reports/old.json", `{"runs":[` + earlier_run + "]}")
+    write_file("notes", "Not a folder.\n")
+    (path, reason) = each(
+      ("reprots/new.json", "no such file or folder"),
+      ("notes/new.json", "it isn't a folder"),
+      ("fresh/", "no such file or folder"),
+      ("reports/", "it's a folder"),
+    )
+
+    expect run_command("run 0 0 --only small --time 1ms --save {path}")
+      == CommandResult { exit_code: 2, stderr: "datebench: {path}: {reason}\n" }
+  })
+}
+
 test "if the save fails, the times are still printed" with scenarios {
   with_tool(() => {
     result = run_command("run 0 0 --only small --save missing/a.json")

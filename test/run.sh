@@ -59,6 +59,17 @@ expect_text err "pipe: it's a pipe"
 [ "$(cat out)" = "exit 2" ]
 expect_text err "/dev/stdout: it's a pipe"
 
+# A missing folder is refused before a check that would take hours, and isn't made.
+mkdir reports
+cp old.json reports
+expect_exit 2 timeout 20 "$PROGRAM" run -2147483648 2147483647 --save reprots/new.json
+expect_text err reprots/new.json
+[ ! -s out ]
+[ ! -e reprots ]
+
+# The program's limits let it look at a folder that's there, wherever that is.
+expect_exit 0 "$PROGRAM" run 0 0 --time 1ms --only small --save "$PWD/reports/new.json"
+
 expect_exit 2 "$PROGRAM" check 1 0
 expect_text err 'the first year is after the last'
 
