@@ -51,3 +51,31 @@ test "a report can be reached through a link" {
   check_destination("link")
   expect add_run("link", one_run()) == 2 and read_runs("a.json").size == 2
 }
+
+type Name = folder | link_to_folder | report | notes | broken_link | missing | dot | dots
+
+fn Name.in_path(self) -> Str {
+  match self {
+    :dot => "."
+    :dots => ".."
+    else => @name
+  }
+}
+
+test "a path is refused before the run just when saving there would fail" {
+  for folder in ["folder", "folder/folder"] {
+    path = system.any_path(folder)
+    io.make_folders(path)
+    _ = add_run("{path}/report", one_run())
+    io.save("{path}/notes", "notes")
+    file_details.make_symlink(".", "{path}/link_to_folder")
+    file_details.make_symlink("gone/gone", "{path}/broken_link")
+  }
+
+  path =
+    system.any_path("folder/{each(Name.all).in_path()}/{each(Name.all).in_path()}{each("", "/")}")
+  before = io.walk(".", _ => true).map(entry => copy entry.name)
+  is_accepted = check_destination(path) succeeds
+  expect io.walk(".", _ => true).map(entry => copy entry.name) == before
+  expect is_accepted == (add_run(path, one_run()) succeeds)
+}
