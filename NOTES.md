@@ -15,8 +15,6 @@
   For the same reason, `compare` calls such a change between two builds "not clear".
 - **Which runs are compared, if one report has more?** Its latest, as many as the other has, for each
   range. They're paired as if they'd been made in turn. A report holds no dates, so nothing checks that.
-- **Should `--save` make a missing folder, or refuse it at once?** It does neither. The folder has to
-  exist, and a mistyped one is found only after the check and the timing, so that run isn't saved.
 
 ## Rules that must always hold
 1. A date that's turned into a day count and back is the same date, in negative years too.
@@ -40,5 +38,6 @@
   1,024 dates in the medium range and 64 in the wide one, because it's slow there.
 - A report's runs are taken to be from one build. Nothing checks that.
 - Whatever is in the way of `--save` and isn't a report is refused before the check starts, even an
-  empty file, a pipe or a link to nothing. If the save fails, the times are still printed.
+  empty file, a pipe or a link to nothing. So is a path that ends in `/`, or whose folder is missing
+  or is really a file. No folder is made. If the save fails all the same, the times are still printed.
 - `compare` exits with 0 even if the later build is slower.

@@ -24,7 +24,7 @@ directions. On four cores with AVX-512 it gets through about 4 billion dates, or
 second. It's some 4 times slower with only AVX2, and 20 times slower for years that can't be packed.
 
 `run` does that too. Then it spends some 9 seconds timing the methods over three fixed ranges, and
-adds the times to the report that you name.
+adds the times to the report that you name. Its folder has to exist.
 
     range   years                conversion           walk  spread   tables  spread     eras  spread  winner
     small   1970 to 2069         date to days      0.79 ns    1.8%  0.11 ns    1.9%  0.10 ns    2.2%  eras

@@ -1,6 +1,7 @@
 // The datebench command. It exits with 1 if a method gives a wrong answer, and with 2 for a wrong
 // command line or a report that can't be read or saved.
 import cli
+import file_details
 import io
 import system
 import ./bench { Range }
@@ -101,7 +102,7 @@ fn main() -> u8 {
   // Nothing is timed or saved until the check has passed.
   claim before bench.measure { check.check returned _ and check.check never failed _ }
   claim before reports.add_run { check.check returned _ and check.check never failed _ }
-  claim never uses files except [files.read, reports.add_run]
+  claim never uses files except [files.read, file_details.with_parent, reports.add_run]
 
   perform(cli.read<Command>("datebench")) catch failure {
     return match failure {

@@ -122,9 +122,10 @@ test "a path that has no folder to save in is refused at once" with scenarios {
 
 test "if the save fails, the times are still printed" with scenarios {
   with_tool(() => {
-    result = run_command("run 0 0 --only small --save missing/a.json")
+    scenarios.set_disk_fault(:full)
+    result = run_command(quick_run)
     expect result.exit_code == 2 and result.stdout.ends_with("unclear\n")
-    expect result.stderr == "datebench: missing/a.json: no such file or folder\n"
+    expect result.stderr == "datebench: a.json: the disk is full\n"
   })
 }
 

@@ -1,4 +1,5 @@
 // A report file, which holds every run of one build as JSON.
+import file_details
 import io
 import json { Json }
 import extra/timing
@@ -21,14 +22,21 @@ fn decode(name: Str, contents: [u8]) -> List<timing.Report> {
 
 pub fn read_runs(path: Path) -> List<timing.Report> { decode("{path}", io.read(path)) }
 
-// Fails if something other than a report is there, which is best found out before a long run.
+// Fails if there's no folder to make this file in. A path that ends in a slash counts as the
+// folder. Opening it in this way needs no access to the folder's other files, as `io.stat` would.
+fn check_folder(path: Path) {
+  file_details.with_parent(path, (_, _) => {})
+}
+
+// Fails if the folder is missing, or something other than a report is there. That's best found out
+// before a long run.
 pub fn check_destination(path: Path) {
   // Only an ordinary file is read. A pipe or a terminal could keep it waiting forever.
   claim before io.read(opened) {
     opened == path and last io.stat(path) returned some(found) and found.kind is :file
   }
 
-  if not io.exists(path) { return }
+  if not io.exists(path) { return check_folder(path) }
   stat = io.stat(path) else fail io.error(path, :missing)  // It's a link to nothing.
   match stat.kind {
     :file => _ = read_runs(path)
