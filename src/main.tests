@@ -150,6 +150,39 @@ test "compare sets the later build against the earlier one" with scenarios {
   })
 }
 
+// A saved run, with a time for each of these. They're the ends of the small range's names.
+fn run_json(times: [(Str, F64)]) -> Text {
+  cases = times.map(((name, ns)) => {
+    `{"name":"1970 to 2069, date to days, `
+      + name
+      + `","ns":[`
+      + "{ns}"
+      + `],"floor":0,"amount":0,"unit":""}`
+  })
+
+  `{"cases":[` + cases.join(",") + "]}"
+}
+
+fn expect_comparison(earlier_runs: [Text], later_runs: [Text], stdout: Str) {
+  write_file("old.json", `{"runs":[` + earlier_runs.join(",") + "]}")
+  write_file("new.json", `{"runs":[` + later_runs.join(",") + "]}")
+  expect run_command("compare old.json new.json") == CommandResult { stdout }
+}
+
+test "compare shows a time under 1 ns with three decimals" with scenarios {
+  with_tool(() => {
+    earlier = List.filled(6, run_json([("eras", 0.104), ("walk", 1.0)]))
+    later = List.filled(6, run_json([("eras", 0.096), ("walk", 0.8)]))
+    expect_comparison(earlier, later, """
+      Time per date, from the latest runs of each build (6 saved of the later one, 6 of the earlier):
+                                            time      best  spread  runs  since the earlier build
+      1970 to 2069, date to days, eras  0.096 ns  0.096 ns    0.0%     6  1.08x faster, was 0.104 ns
+      1970 to 2069, date to days, walk  0.800 ns  0.800 ns    0.0%     6  1.25x faster, was 1.00 ns
+
+      """)
+  })
+}
+
 test "compare needs two reports" with scenarios {
   with_tool(() => {
     write_file("old.json", `{"runs":[` + earlier_run + "]}")
