@@ -220,6 +220,31 @@ test "a large, steady change is either clear, or it asks for more runs" {
   expect is_clear != text.contains("For a clear answer")
 }
 
+// Each number that's followed by "ns".
+fn times_in(text: Str) -> List<F64> {
+  words = text.replace(",", "").words().map(word => copy word)
+  var times = List<F64>()
+  for i in 1..words.size {
+    if words[i] == "ns" {
+      times.push(words[i - 1].to_float() else panic("a time is a number"))
+    }
+  }
+
+  times
+}
+
+// So two times that are 5% apart never look the same.
+test "every time that's shown is within 1% of the real one, from 0.05 ns up" (step: u16) {
+  ns = each(0.05, 0.5, 5.0, 5000.0) * (1.0 + F64(step % 9000) / 1000.0)
+  cases = Direction.all.flat_map(direction => {
+    Method.all.map(method => small_case(direction, method, steady(ns)))
+  })
+
+  shown = times_in(table_text(Report { cases }, [:small]))
+    + times_in(comparison_text(runs_of(6, "a", ns), runs_of(6, "a", ns)))
+  expect shown.size == 9 and shown.all(time => (time - ns).abs() <= ns / 100.0)
+}
+
 test "a report can't send escape codes to the terminal" {
   expect not comparison_text(runs_of(1, "\u{1b}[2J", 1.0), runs_of(1, "\u{1b}[H", 1.0)).has(0x1b)
 }
