@@ -36,6 +36,7 @@
 - The check stops at a wrong answer, and reports the earliest. Nothing is then timed or saved.
 - Each range is timed on the same 16,384 dates in every run, spread evenly and shuffled. The walk gets
   1,024 dates in the medium range and 64 in the wide one, because it's slow there.
+- A time under 1 ns is printed with three decimals, and any other with two.
 - A report's runs are taken to be from one build. Nothing checks that.
 - Whatever is in the way of `--save` and isn't a report is refused before the check starts, even an
   empty file, a pipe or a link to nothing. So is a path that ends in `/`, or whose folder is missing

@@ -33,9 +33,9 @@ test "run checks, times and saves" with scenarios {
   with_tool(() => {
     timings = """
       Time per date:
-      range  years         conversion       walk  spread   tables  spread     eras  spread  winner
-      small  1970 to 2069  date to days  0.00 ns    0.0%  0.00 ns    0.0%  0.00 ns    0.0%  unclear
-      small  1970 to 2069  days to date  0.00 ns    0.0%  0.00 ns    0.0%  0.00 ns    0.0%  unclear
+      range  years         conversion        walk  spread    tables  spread      eras  spread  winner
+      small  1970 to 2069  date to days  0.000 ns    0.0%  0.000 ns    0.0%  0.000 ns    0.0%  unclear
+      small  1970 to 2069  days to date  0.000 ns    0.0%  0.000 ns    0.0%  0.000 ns    0.0%  unclear
       """
     expect run_command(quick_run) == CommandResult {
       stdout: "Checked 366 dates, in the years 0 to 0.\n{agreement}\n{timings}\n\nSaved as run 1 in a.json.\n",

@@ -39,7 +39,11 @@ fn winner(entries: [Entry]) -> Method? {
   })?.method
 }
 
-fn time_text(ns: F64) -> Text { "{ns.to_fixed(2).with_commas()} ns" }
+// Under 1 ns, two decimals could hide the 5% that decides a winner.
+fn time_text(ns: F64) -> Text {
+  decimals = if ns < 1.0 { 3 } else { 2 }
+  "{ns.to_fixed(decimals).with_commas()} ns"
+}
 
 fn spread_text(case: Case) -> Text { "{(100.0 * case.relative_spread()).to_fixed(1)}%" }
 

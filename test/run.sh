@@ -36,7 +36,7 @@ expect_text out 'Checked 146,097 dates'
 # Every range is timed in both directions, and the walk never wins.
 expect_exit 0 "$PROGRAM" run -400 2400 --time 20ms --save old.json
 [ "$(grep -cE ' ns .*% +(tables|eras|unclear)$' out)" = 6 ]
-[ "$(grep -c ' 0\.00 ns' out)" = 0 ]
+[ "$(grep -c ' 0\.000 ns' out)" = 0 ]
 expect_text out 'Saved as run 1 in old.json'
 
 # The walk passes every year, so it's far slower in the wide range, where it goes 100 times as far.
