@@ -183,6 +183,21 @@ test "compare shows a time under 1 ns with three decimals" with scenarios {
   })
 }
 
+test "compare shows the best and the spread of just the runs that it compares" with scenarios {
+  with_tool(() => {
+    earlier = [10.0, 6.0, 8.0, 16.0, 4.0].map(ns => run_json([("walk", ns)]))
+    later = [1.5, 5.0, 3.0, 4.0, 8.0, 2.0].map(ns => run_json([("walk", ns)]))
+    expect_comparison(earlier, later, """
+      Time per date, from the latest runs of each build (6 saved of the later one, 5 of the earlier):
+                                           time     best  spread  runs  since the earlier build
+      1970 to 2069, date to days, walk  4.00 ns  2.00 ns   50.0%     5  not clear (2.00x faster), was 8.00 ns
+
+      For a clear answer, time each range with the two builds in turn, at least 6 times each.
+
+      """)
+  })
+}
+
 test "compare needs two reports" with scenarios {
   with_tool(() => {
     write_file("old.json", `{"runs":[` + earlier_run + "]}")

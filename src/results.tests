@@ -233,6 +233,26 @@ fn times_in(text: Str) -> List<F64> {
   times
 }
 
+// With 4n + 1 runs, each quartile is one run's time, however it's defined.
+test "the best and the spread are those of the compared runs' times" (quarter: u8, is_new: Bool) {
+  n = 1 + quarter % 5
+  times = List.filled_by(4 * n + 1, _ => F64(10 + Sim.below(90)))
+
+  // A run's time is its median, so its quickest round doesn't count. Nor does an unpaired run.
+  runs = times.map(ns => Report { cases: [Case { name: "a", samples_ns: [1.0, ns, 200.0] }] })
+  line = if is_new {
+    line_of([], runs)
+  } else {
+    line_of(runs_of(times.size, "a", 5.0), runs_of(1, "a", 2.0) + runs)
+  }
+
+  sorted = times.sorted_by(ns => ns)
+  expect times_in(line).first_items(2) == [sorted[2 * n], sorted[0]]
+  percent = line.words().filter_map(word => word.strip_suffix("%")?.to_float()).first()
+    else panic("it has a spread")
+  expect (percent - 100.0 * (sorted[3 * n] - sorted[n]) / sorted[2 * n]).abs() < 0.051
+}
+
 // So two times that are 5% apart never look the same.
 test "every time that's shown is within 1% of the real one, from 0.05 ns up" (step: u16) {
   ns = each(0.05, 0.5, 5.0, 5000.0) * (1.0 + F64(step % 9000) / 1000.0)
