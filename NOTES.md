@@ -9,7 +9,6 @@
 - **How literally does the walk have to go "year by year"?** It puts every year on its way to the
   leap rule, but may test many side by side in a vector. It adds 365 days a year and each leap day
   that it finds, and never jumps by eras.
-- **Is the time per date that of one call, or of many dates in bulk?** It's in bulk, in batches of 64.
 - **What if a method wins most rounds, but has the higher median?** That can happen when the machine's
   speed changes during a run. The winner is then "unclear", so that it never disagrees with the times.
   For the same reason, `compare` calls such a change between two builds "not clear".
@@ -26,12 +25,18 @@
 7. Saving a run never loses a run that was saved before, or overwrites some other file.
 8. A method is never checked or timed under another's name.
 9. No build is called clearly faster beside a slower time, or clearly slower beside a faster one.
+10. A time in batches is never shown, saved or compared as a time for one date at a time, nor the
+    other way round.
 
 ## Other rules
 - While checking, the walk sets out from the start of each date's year, which it reached by walking.
   While it's timed, it sets out from 1970 for every date. A batch starts from the March 1 before that.
 - The check runs the batch functions that are timed. It runs the ones for single dates only in years
   beyond 4,000,000 either way. It never sends a batch on a long walk, as the medium and wide ranges do.
+- Each method is timed on the same dates in batches of 64 and one at a time. One at a time, each date
+  or count is converted alone, unpacked, and shares no work with another.
+- Both kinds of time are saved as one run. A name that ends in `, one at a time` is that kind, and any
+  other is a time in batches, in older reports too.
 - A time doesn't include packing the dates, or making room for the answers.
 - The check stops at a wrong answer, and reports the earliest. Nothing is then timed or saved.
 - Each range is timed on the same 16,384 dates in every run, spread evenly and shuffled. The walk gets
