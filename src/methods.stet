@@ -43,7 +43,43 @@ pub inline fn Method.to_date(self, day_count: DayCount, start: NewYear) -> Date 
   }
 }
 
-// These convert batches of packed dates, and are what's timed.
+// These convert one date at a time. Each method has a loop of its own, so that choosing the method
+// isn't part of the time.
+pub fn Method.each_to_days(self, dates: [Date], start: NewYear, edit counts: [Int]) {
+  require counts.size == dates.size
+  claim every i in 0..dates.size { counts[i] == count_of(dates[i]) }
+  claim NewYear.to_days.calls.size == if self is :walk { dates.size } else { 0 }
+  claim tables.to_days.calls.size == if self is :tables { dates.size } else { 0 }
+  claim eras.to_days.calls.size == if self is :eras { dates.size } else { 0 }
+  claim before NewYear.to_days(from, _) { from == start }
+  claim never panics
+  claim terminates
+
+  match self {
+    :walk => for i, date in dates { counts[i] = start.to_days(date) }
+    :tables => for i, date in dates { counts[i] = tables.to_days(date) }
+    :eras => for i, date in dates { counts[i] = eras.to_days(date) }
+  }
+}
+
+pub fn Method.each_to_date(self, counts: [DayCount], start: NewYear, edit dates: [Date]) {
+  require dates.size == counts.size
+  claim every i in 0..counts.size { count_of(dates[i]) == counts[i] }
+  claim NewYear.to_date.calls.size == if self is :walk { counts.size } else { 0 }
+  claim tables.to_date.calls.size == if self is :tables { counts.size } else { 0 }
+  claim eras.to_date.calls.size == if self is :eras { counts.size } else { 0 }
+  claim before NewYear.to_date(from, _) { from == start }
+  claim never panics
+  claim terminates
+
+  match self {
+    :walk => for i, count in counts { dates[i] = start.to_date(count) }
+    :tables => for i, count in counts { dates[i] = tables.to_date(count) }
+    :eras => for i, count in counts { dates[i] = eras.to_date(count) }
+  }
+}
+
+// These convert batches of packed dates.
 pub fn Method.all_to_days(self, dates: [Dates], start: NewYear, edit counts: [Converted]) {
   require counts.size == dates.size, packed.min_year <= start.year <= packed.max_year
   claim every i in 0..dates.size { are_counts_of(dates[i], counts[i]) }

@@ -24,6 +24,16 @@ test "known dates, in one batch" {
   expect_answers(each(Method.all), dates, counts, walk.epoch)
 }
 
+test "known dates, one at a time" {
+  method = each(Method.all)
+  (dates, counts) = (known.map(pair => pair.0), known.map(pair => pair.1))
+  var found_counts = List.filled(known.size, 7)
+  var found_dates = List.filled(known.size, Date(7, 7, 7))
+  method.each_to_days(dates, walk.epoch, edit found_counts)
+  method.each_to_date(counts, walk.epoch, edit found_dates)
+  expect found_counts == known.map(pair => Int(pair.1)) and found_dates == dates
+}
+
 test "every day of the first and last packed eras, and of one around year zero" {
   method = each(Method.all)
   days = days_in_era.round_up(batch_size)
