@@ -4,11 +4,12 @@ import cli
 import file_details
 import io
 import system
-import ./bench { Range }
+import ./bench
 import ./calendar { Year }
 import ./check { Years }
 import ./reports
 import ./results
+import ./samples { Range }
 
 // Checks and times three ways to convert Gregorian dates to day counts and back.
 type Command =

@@ -1,8 +1,9 @@
 // Picks the winners of a run, and words the results of a run or of a comparison.
 import unicode
 import extra/timing { Case, Comparison, Report }
-import ./bench { Direction, Range, case_name }
+import ./bench { case_name }
 import ./methods { Method }
+import ./samples { Direction, Range }
 
 // With fewer runs than this of either build, timing calls no change clear.
 const runs_needed = 6
