@@ -31,12 +31,12 @@ test "a range that makes no sense is refused" with scenarios {
 // The simulated clock stands still, so every time is 0. test/run.sh sees real ones.
 test "run checks, times and saves" with scenarios {
   with_tool(() => {
-    timings = """
-      Time per date:
+    rows = """
       range  years         conversion        walk  spread    tables  spread      eras  spread  winner
       small  1970 to 2069  date to days  0.000 ns    0.0%  0.000 ns    0.0%  0.000 ns    0.0%  unclear
       small  1970 to 2069  days to date  0.000 ns    0.0%  0.000 ns    0.0%  0.000 ns    0.0%  unclear
       """
+    timings = "Time per date, in batches:\n{rows}\n\nTime per date, one at a time:\n{rows}"
     expect run_command(quick_run) == CommandResult {
       stdout: "Checked 366 dates, in the years 0 to 0.\n{agreement}\n{timings}\n\nSaved as run 1 in a.json.\n",
     }
