@@ -1,4 +1,6 @@
 // These tests run the real main on a simulated machine.
+import json { Json }
+import extra/timing
 import server/scenarios {
   CommandResult, check_all_or_nothing, check_concurrent, read_file, run_command, write_file,
 }
@@ -43,6 +45,16 @@ test "run checks, times and saves" with scenarios {
   })
 }
 
+data SavedRuns { runs: List<timing.Report> }
+
+SavedRuns is Json
+
+// The cases in a report that should have one run.
+fn saved_cases(path: Str) -> List<timing.Case> {
+  [only] = json.decode<SavedRuns>(read_file(path) else "").runs else panic("it has one run")
+  only.cases
+}
+
 test "run times every range unless it's given one" with scenarios {
   with_tool(() => {
     only = each("", "small", "medium", "wide")
@@ -50,8 +62,31 @@ test "run times every range unless it's given one" with scenarios {
     lines = run_command("run 0 0 --save a.json{option}").stdout.lines().map(line => copy line)
     for range in ["small", "medium", "wide"] {
       expect lines.count(line => line.starts_with(range))
-        == if only == "" or only == range { 2 } else { 0 }
+        == if only == "" or only == range { 4 } else { 0 }
     }
+  })
+}
+
+test "one saved run has every case in batches, and then again one at a time" with scenarios {
+  with_tool(() => {
+    (option, spans): (Str, List<Str>) = each(
+      ("--only medium", ["-9999 to 9999"]),
+      ("", ["1970 to 2069", "-9999 to 9999", "-1000000 to 1000000"]),
+    )
+
+    var names = List<Text>()
+    for suffix in ["", ", one at a time"] {
+      for span in spans {
+        for method in ["walk", "tables", "eras"] {
+          for direction in ["date to days", "days to date"] {
+            names.push("{span}, {direction}, {method}{suffix}")
+          }
+        }
+      }
+    }
+
+    expect run_command("run 0 0 --save a.json {option}").exit_code == 0
+    expect saved_cases("a.json").map(case => copy case.name) == names
   })
 }
 
