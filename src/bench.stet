@@ -1,43 +1,51 @@
-// Times each method, in each direction, over three fixed ranges of years.
+// Times each method, in each direction and mode, over three fixed ranges of years.
 import extra/timing
-import ./lanes { batch_size }
 import ./methods { Method }
-import ./samples { Direction, Range, Sample, room_for, samples_of }
+import ./samples { Direction, Mode, Range, Sample, room_for, samples_of }
 
 // Saved reports are compared by these names. If a range's years change, so do its cases' names.
-pub fn case_name(range: Range, direction: Direction, method: Method) -> Text {
-  "{range.first} to {range.last}, {direction.title}, {method.name}"
+pub fn case_name(range: Range, direction: Direction, method: Method, mode: Mode) -> Text {
+  "{range.first} to {range.last}, {direction.title}, {method.name}{mode.name_suffix}"
 }
 
 // A sample, and its size in the form that the timer takes.
-data Workload { sample: Sample, batches: timing.Inputs<Size> }
+data Workload { sample: Sample, size: timing.Inputs<Size> }
 
 fn Workload.new(take sample: Sample) -> Workload {
-  batches = timing.inputs_with_size([Size(sample.counts.size)], "date", count => count * batch_size)
-  Workload { sample, batches }
+  size = timing.inputs_with_size([Size(sample.dates.size)], "date", count => count)
+  Workload { sample, size }
 }
 
-// The time that's filed under a case's name is that of its own method, direction and range.
-fn Workload.time_case(self, method: Method, direction: Direction, edit bench: timing.Bench) {
+// The time that's filed under a case's name is that of its own range, direction, method and mode.
+fn Workload.time_case(
+  self,
+  method: Method,
+  direction: Direction,
+  mode: Mode,
+  edit bench: timing.Bench,
+) {
   claim before timing.Bench.time_with_setup(_, name) {
-    name == case_name(@sample.range, direction, method)
+    name == case_name(@sample.range, direction, method, mode)
   }
 
-  claim before Sample.convert(sample, timed_method, timed_direction) {
-    sample == @sample and timed_method == method and timed_direction == direction
+  claim before Sample.convert(sample, timed_method, timed_direction, timed_mode) {
+    sample == @sample
+      and timed_method == method
+      and timed_direction == direction
+      and timed_mode == mode
   }
 
   bench.time_with_setup(
-    case_name(@sample.range, direction, method),
-    @batches,
-    room_for,
-    (take room) => @sample.convert(method, direction, room),
+    case_name(@sample.range, direction, method, mode),
+    @size,
+    size => room_for(size, direction, mode),
+    (take room) => @sample.convert(method, direction, mode, room),
   )
 }
 
-fn Workload.time(self, edit bench: timing.Bench) {
+fn Workload.time(self, mode: Mode, edit bench: timing.Bench) {
   for method in @sample.methods {
-    for direction in Direction.all { @time_case(method, direction, edit bench) }
+    for direction in Direction.all { @time_case(method, direction, mode, edit bench) }
   }
 }
 
@@ -50,11 +58,13 @@ fn per_date(case: timing.Case) -> timing.Case {
   }
 }
 
-// Returns a case for each range, direction and method, in nanoseconds per date.
+// Returns a case for each mode, range, method and direction, in nanoseconds per date.
 pub fn measure(ranges: [Range], time_per_case: Duration) -> timing.Report {
   workloads = ranges.flat_map(samples_of).map(sample => Workload(sample))
   report = timing.run(timing.Options { time_per_case }, (edit bench) => {
-    for workload in workloads { workload.time(edit bench) }
+    for mode in Mode.all {
+      for workload in workloads { workload.time(mode, edit bench) }
+    }
   })
 
   timing.Report { cases: report.cases.map(per_date) }

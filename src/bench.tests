@@ -19,7 +19,8 @@ test "a case's time is for one date" with FineClock = TickingClock {} {
     ("-1000000 to 1000000, days to date, eras", other_ns),
   ]
 
-  expect measure([:wide], 1ms).cases.map(case => (case.name, case.median())) == expected
+  singly = expected.map(((name, ns)) => ("{name}, one at a time", ns))
+  expect measure([:wide], 1ms).cases.map(case => (case.name, case.median())) == expected + singly
 }
 
 test "times are divided by the size of the sample" {

@@ -9,7 +9,7 @@ import ./calendar { Year }
 import ./check { Years }
 import ./reports
 import ./results
-import ./samples { Range }
+import ./samples { Mode, Range }
 
 // Checks and times three ways to convert Gregorian dates to day counts and back.
 type Command =
@@ -20,7 +20,7 @@ type Command =
 data Run {
   save: cli.File,             // the report to add this run to. Keep one for each build
   only: Range?,               // time just this range
-  time: TimePerCase = 500ms,  // how long to time each method, for each range and direction
+  time: TimePerCase = 500ms,  // how long to time each method, in each row of both tables
 }
 
 type TimePerCase = Duration where it > 0s, "has to be more than 0s"
@@ -62,9 +62,11 @@ fn run(years: Years, options: Run) {
   reports.check_destination(options.save.path())
   check_years(years)
   ranges: List<Range> = if options.only is some(range) { [range] } else { Range.all }
-  Console.print("\nTime per date:")
   report = bench.measure(ranges, options.time)
-  Console.print(results.table_text(report, ranges).trim_end())
+  for mode in Mode.all {
+    Console.print("\n" + results.table_text(report, ranges, mode).trim_end())
+  }
+
   count = reports.add_run(options.save.path(), report)
   Console.print("\nSaved as run {count} in {options.save.text()}.")
 }

@@ -233,6 +233,34 @@ test "compare shows the best and the spread of just the runs that it compares" w
   })
 }
 
+test "an older report's times count as times in batches" with scenarios {
+  with_tool(() => {
+    earlier = List.filled(6, run_json([("eras", 0.24)]))
+    later = List.filled(6, run_json([("eras", 0.12), ("eras, one at a time", 2.5)]))
+    expect_comparison(earlier, later, """
+      Time per date, from the latest runs of each build (6 saved of the later one, 6 of the earlier):
+                                                           time      best  spread  runs  since the earlier build
+      1970 to 2069, date to days, eras                 0.120 ns  0.120 ns    0.0%     6  2.00x faster, was 0.240 ns
+      1970 to 2069, date to days, eras, one at a time   2.50 ns   2.50 ns    0.0%     6  new
+
+      """)
+  })
+}
+
+test "a time is only compared with one in the same mode" with scenarios {
+  with_tool(() => {
+    earlier = List.filled(6, run_json([("eras", 0.5), ("eras, one at a time", 2.0)]))
+    later = List.filled(6, run_json([("eras", 0.25), ("eras, one at a time", 3.0)]))
+    expect_comparison(earlier, later, """
+      Time per date, from the latest runs of each build (6 saved of the later one, 6 of the earlier):
+                                                           time      best  spread  runs  since the earlier build
+      1970 to 2069, date to days, eras                 0.250 ns  0.250 ns    0.0%     6  2.00x faster, was 0.500 ns
+      1970 to 2069, date to days, eras, one at a time   3.00 ns   3.00 ns    0.0%     6  1.50x slower, was 2.00 ns
+
+      """)
+  })
+}
+
 test "compare needs two reports" with scenarios {
   with_tool(() => {
     write_file("old.json", `{"runs":[` + earlier_run + "]}")

@@ -3,7 +3,7 @@ import unicode
 import extra/timing { Case, Comparison, Report }
 import ./bench { case_name }
 import ./methods { Method }
-import ./samples { Direction, Range }
+import ./samples { Direction, Mode, Range }
 
 // With fewer runs than this of either build, timing calls no change clear.
 const runs_needed = 6
@@ -48,26 +48,29 @@ fn time_text(ns: F64) -> Text {
 
 fn spread_text(case: Case) -> Text { "{(100.0 * case.relative_spread()).to_fixed(1)}%" }
 
-fn case_of(report: Report, range: Range, direction: Direction, method: Method) -> Case {
-  claim result.name == case_name(range, direction, method)
+fn case_of(report: Report, range: Range, direction: Direction, method: Method, mode: Mode) -> Case {
+  claim result.name == case_name(range, direction, method, mode)
 
-  report.get(case_name(range, direction, method)) else panic("every case is timed")
+  report.get(case_name(range, direction, method, mode)) else panic("every case is timed")
 }
 
-fn row(report: Report, range: Range, direction: Direction) -> List<Text> {
+fn row(report: Report, range: Range, direction: Direction, mode: Mode) -> List<Text> {
   // The last cell names a method just when it clearly beat both of the others.
   claim every method: Method {
     (result.last() == method.name) == every other: Method {
       other == method
         or clearly_beat(
-          case_of(report, range, direction, method),
-          case_of(report, range, direction, other),
+          case_of(report, range, direction, method, mode),
+          case_of(report, range, direction, other, mode),
         )
     }
   }
 
-  entries =
-    Method.all.map(method => Entry { method, case: case_of(report, range, direction, method) })
+  entries = Method.all.map(method => Entry {
+    method,
+    case: case_of(report, range, direction, method, mode),
+  })
+
   var cells: List<Text> = [range.name, "{range.first} to {range.last}", direction.title]
   for entry in entries {
     cells.extend([time_text(entry.case.median()), spread_text(entry.case)])
@@ -78,7 +81,7 @@ fn row(report: Report, range: Range, direction: Direction) -> List<Text> {
 }
 
 // The report has to have the cases of these ranges.
-pub fn table_text(report: Report, ranges: [Range]) -> Text {
+pub fn table_text(report: Report, ranges: [Range], mode: Mode) -> Text {
   var heading: List<Text> = ["range", "years", "conversion"]
   var alignments: List<unicode.Align> = [:left, :left, :left]
   for method in Method.all {
@@ -87,8 +90,9 @@ pub fn table_text(report: Report, ranges: [Range]) -> Text {
   }
 
   heading.push("winner")
-  rows = ranges.flat_map(range => Direction.all.map(direction => row(report, range, direction)))
-  unicode.format_table([heading] + rows, alignments)
+  rows =
+    ranges.flat_map(range => Direction.all.map(direction => row(report, range, direction, mode)))
+  "Time per date, {mode.title}:\n" + unicode.format_table([heading] + rows, alignments)
 }
 
 // One case's times in two builds. Each run's median counts as a round.

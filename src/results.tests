@@ -99,11 +99,16 @@ test "nobody wins if the clock stood still" {
   expect winner_of([steady(0.0), steady(0.0), steady(0.0)]) is none
 }
 
-fn small_case(direction: Direction, method: Method, take samples_ns: List<F64>) -> Case {
-  Case { name: case_name(:small, direction, method), samples_ns }
+fn small_case(
+  direction: Direction,
+  method: Method,
+  take samples_ns: List<F64>,
+  mode: Mode = :in_batches,
+) -> Case {
+  Case { name: case_name(:small, direction, method, mode), samples_ns }
 }
 
-test "the table has each method's median and spread, and the winner" {
+test "each mode's table has its own medians, spreads and winners" {
   cases: List<Case> = [
     small_case(:to_days, :walk, steady(1234.5)),
     small_case(:to_days, :tables, steady(3.0)),
@@ -111,12 +116,26 @@ test "the table has each method's median and spread, and the winner" {
     small_case(:to_date, :walk, [80.0, 90.0, 100.0, 110.0, 500.0]),
     small_case(:to_date, :tables, steady(4.0)),
     small_case(:to_date, :eras, steady(4.0)),
+    small_case(:to_days, :walk, [45.0, 48.0, 50.0, 53.0, 70.0], :singly),
+    small_case(:to_days, :tables, steady(5.0), :singly),
+    small_case(:to_days, :eras, steady(5.1), :singly),
+    small_case(:to_date, :walk, steady(60.0), :singly),
+    small_case(:to_date, :tables, steady(0.5), :singly),
+    small_case(:to_date, :eras, steady(7.0), :singly),
   ]
 
-  expect table_text(Report { cases }, [:small]) == """
+  expect table_text(Report { cases }, [:small], :in_batches) == """
+    Time per date, in batches:
     range  years         conversion           walk  spread   tables  spread     eras  spread  winner
     small  1970 to 2069  date to days  1,234.50 ns    0.0%  3.00 ns    0.0%  2.25 ns    0.0%  eras
     small  1970 to 2069  days to date    100.00 ns   20.0%  4.00 ns    0.0%  4.00 ns    0.0%  unclear
+
+    """
+  expect table_text(Report { cases }, [:small], :singly) == """
+    Time per date, one at a time:
+    range  years         conversion        walk  spread    tables  spread     eras  spread  winner
+    small  1970 to 2069  date to days  50.00 ns   10.0%   5.00 ns    0.0%  5.10 ns    0.0%  unclear
+    small  1970 to 2069  days to date  60.00 ns    0.0%  0.500 ns    0.0%  7.00 ns    0.0%  tables
 
     """
 }
@@ -260,7 +279,7 @@ test "every time that's shown is within 1% of the real one, from 0.05 ns up" (st
     Method.all.map(method => small_case(direction, method, steady(ns)))
   })
 
-  shown = times_in(table_text(Report { cases }, [:small]))
+  shown = times_in(table_text(Report { cases }, [:small], :in_batches))
     + times_in(comparison_text(runs_of(6, "a", ns), runs_of(6, "a", ns)))
   expect shown.size == 9 and shown.all(time => (time - ns).abs() <= ns / 100.0)
 }

@@ -1,6 +1,6 @@
 // The dates that are timed, in three fixed ranges of years, and the calls that convert them.
 import random
-import ./calendar { Date }
+import ./calendar { Date, DayCount }
 import ./eras
 import ./lanes { batch_size }
 import ./methods { Method }
@@ -22,6 +22,12 @@ pub table Direction | title: Str {
   to_date           | "days to date"
 }
 
+// How a method is given its dates. Reports from before there were two modes have no suffix.
+pub table Mode | title: Str      | name_suffix: Str {
+  in_batches   | "in batches"    | ""
+  singly       | "one at a time" | ", one at a time"
+}
+
 // Returns the same days in every run, in a random order. There's one from each equal slice of the
 // range, so that even a thin sample is as far from 1970, on average, as the whole range is.
 fn sample_days(range: Range, size: Size) -> List<ShortCount> {
@@ -36,12 +42,15 @@ fn sample_days(range: Range, size: Size) -> List<ShortCount> {
   days
 }
 
-// One batch is too quick to time, so each timed call converts a whole sample.
+// One batch is too quick to time, so each timed call converts a whole sample. Its batches hold the
+// same dates and counts again, packed.
 pub type Sample {
   pub readonly range: Range,
   pub readonly methods: List<Method>,
-  pub readonly dates: List<Dates>,
-  pub readonly counts: List<Counts>,
+  pub readonly dates: List<Date>,
+  pub readonly counts: List<DayCount>,
+  pub readonly date_batches: List<Dates>,
+  pub readonly count_batches: List<Counts>,
 }
 
 fn Range.sample_size_for(self, method: Method) -> Size {
@@ -52,30 +61,52 @@ fn Range.sample_size_for(self, method: Method) -> Size {
 pub fn samples_of(range: Range) -> List<Sample> {
   Method.all.chunks_by(method => range.sample_size_for(method)).map(methods => {
     days = sample_days(range, range.sample_size_for(methods[0]))
-    counts = List.filled_by(days.size / batch_size, i => batch_of(k => days[i * batch_size + k]))
-    dates = counts.map(batch => batch_of(k => packed.pack(eras.to_date(batch[k]))))
-    Sample { range, methods, dates, counts }
+    dates = days.map(day => eras.to_date(day))
+    Sample {
+      range,
+      methods,
+      dates,
+      counts: days.map(day => DayCount(day)),
+      date_batches: dates.chunks(batch_size).map(chunk => batch_of(k => packed.pack(chunk[k]))),
+      count_batches: days.chunks(batch_size).map(chunk => batch_of(k => chunk[k])),
+    }
   })
 }
 
+// A sample's answers in one direction and mode, which use just one of these lists.
+pub data Output { batches: List<Converted> = [], counts: List<Int> = [], dates: List<Date> = [] }
+
 // Room for the answers is made before the clock starts.
-pub fn room_for(batches: Size) -> List<Converted> { List.filled(batches, [i32(0); batch_size]) }
+pub fn room_for(size: Size, direction: Direction, mode: Mode) -> Output {
+  match (mode, direction) {
+    (:in_batches, _) => Output { batches: List.filled(size / batch_size, [i32(0); batch_size]) }
+    (:singly, :to_days) => Output { counts: List.filled(size, 0) }
+    (:singly, :to_date) => Output { dates: List.filled(size, Date(1970, 1, 1)) }
+  }
+}
 
 pub fn Sample.convert(
   self,
   method: Method,
   direction: Direction,
-  take room: List<Converted>,
-) -> List<Converted> {
-  // It runs this method once, in this direction, and the walk sets out from 1970.
-  claim Method.all_to_days.calls.size == Int(direction is :to_days)
-  claim Method.all_to_dates.calls.size == Int(direction is :to_date)
+  mode: Mode,
+  take room: Output,
+) -> Output {
+  // It runs this method once, in this direction and mode, and the walk sets out from 1970.
+  claim Method.all_to_days.calls.size == Int(mode is :in_batches and direction is :to_days)
+  claim Method.all_to_dates.calls.size == Int(mode is :in_batches and direction is :to_date)
+  claim Method.each_to_days.calls.size == Int(mode is :singly and direction is :to_days)
+  claim Method.each_to_date.calls.size == Int(mode is :singly and direction is :to_date)
   claim before Method.all_to_days(used, _, start) { used == method and start.year == 1970 }
   claim before Method.all_to_dates(used, _, start) { used == method and start.year == 1970 }
+  claim before Method.each_to_days(used, _, start) { used == method and start.year == 1970 }
+  claim before Method.each_to_date(used, _, start) { used == method and start.year == 1970 }
 
-  match direction {
-    :to_days => method.all_to_days(@dates, walk.epoch, edit room)
-    :to_date => method.all_to_dates(@counts, walk.epoch, edit room)
+  match (mode, direction) {
+    (:in_batches, :to_days) => method.all_to_days(@date_batches, walk.epoch, edit room.batches)
+    (:in_batches, :to_date) => method.all_to_dates(@count_batches, walk.epoch, edit room.batches)
+    (:singly, :to_days) => method.each_to_days(@dates, walk.epoch, edit room.counts)
+    (:singly, :to_date) => method.each_to_date(@counts, walk.epoch, edit room.dates)
   }
 
   room

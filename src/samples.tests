@@ -11,17 +11,27 @@ test "a sample covers its range evenly, out of order" {
   expect (years.count(year => year < middle) - days.size / 2).abs() <= 1
 }
 
-test "the timed loops convert every date" {
-  range = each(Range.all)
+fn in_batches(size: Size, item: fn(Int) -> Int) -> List<Converted> {
+  List.filled_by(size / batch_size, i => batch_of(k => i32(item(i * batch_size + k))))
+}
+
+test "the timed loops convert every date, and the same ones in both modes" {
+  (range, direction, mode) = (each(Range.all), each(Direction.all), each(Mode.all))
   samples = samples_of(range)
   expect samples.flat_map(sample => sample.methods) == Method.all
   for sample in samples {
-    counts = sample.counts.map(batch => batch_of(k => i32(batch[k])))
-    dates = sample.counts.map(batch => batch_of(k => i32(packed.pack(eras.to_date(batch[k])))))
+    size = sample.counts.size
+    dates = sample.counts.map(count => eras.to_date(count))
+    expected = match (mode, direction) {
+      (:in_batches, :to_days) => Output { batches: in_batches(size, i => sample.counts[i]) }
+      (:in_batches, :to_date) => Output { batches: in_batches(size, i => packed.pack(dates[i])) }
+      (:singly, :to_days) => Output { counts: sample.counts.map(count => Int(count)) }
+      (:singly, :to_date) => Output { dates }
+    }
+
     for method in sample.methods {
-      expect counts.size * batch_size == range.sample_size_for(method)
-      expect sample.convert(method, :to_days, room_for(counts.size)) == counts
-      expect sample.convert(method, :to_date, room_for(dates.size)) == dates
+      expect size == range.sample_size_for(method)
+      expect sample.convert(method, direction, mode, room_for(size, direction, mode)) == expected
     }
   }
 }
@@ -35,7 +45,7 @@ test "each method is timed on as many dates as the notes say, from all over its 
 
   for sample in samples_of(range) {
     expect sample.range == range
-    days = sample.counts.flat_map(batch => batch.map(day => Int(day))).sorted()
+    days = sample.counts.sorted()
     for method in sample.methods {
       expect days.size == if method is :walk { walk_size } else { 16_384 }
     }
@@ -52,10 +62,7 @@ test "each method is timed on as many dates as the notes say, from all over its 
 test "the days are the ones that saved reports were timed on, in the same order" {
   fingerprints = Range.all.flat_map(samples_of).map(sample => {
     var hash = 0
-    for batch in sample.counts {
-      for day in batch { hash = (31 * hash + day).floor_mod(1_000_000_007) }
-    }
-
+    for day in sample.counts { hash = (31 * hash + day).floor_mod(1_000_000_007) }
     hash
   })
 

@@ -33,9 +33,9 @@ expect_text out 'Checked 146,097 dates'
 expect_exit 0 "$PROGRAM" check 3999800 4000199
 expect_text out 'Checked 146,097 dates'
 
-# Every range is timed in both directions, and the walk never wins.
+# Every range is timed in both directions and both modes, and the walk never wins.
 expect_exit 0 "$PROGRAM" run -400 2400 --time 20ms --save old.json
-[ "$(grep -cE ' ns .*% +(tables|eras|unclear)$' out)" = 6 ]
+[ "$(grep -cE ' ns .*% +(tables|eras|unclear)$' out)" = 12 ]
 [ "$(grep -c ' 0\.000 ns' out)" = 0 ]
 expect_text out 'Saved as run 1 in old.json'
 
@@ -43,12 +43,12 @@ expect_text out 'Saved as run 1 in old.json'
 tr -d , < out | awk '
   $1 == "medium" { medium[$5] = $8 }
   $1 == "wide" && $8 > 10 * medium[$5] && medium[$5] > 0 { slower++ }
-  END { exit slower != 2 }' || { echo "the walk took a short cut: $(cat out)"; exit 1; }
+  END { exit slower != 4 }' || { echo "the walk took a short cut: $(cat out)"; exit 1; }
 
 # A later run is compared with it, case by case.
 expect_exit 0 "$PROGRAM" run 0 0 --time 20ms --only small --save new.json
 expect_exit 0 "$PROGRAM" compare old.json new.json
-[ "$(grep -c '^1970 to 2069, .*, was ' out)" = 6 ]
+[ "$(grep -c '^1970 to 2069, .*, was ' out)" = 12 ]
 
 # Reading a pipe to see whether it holds a report would wait forever.
 mkfifo pipe
