@@ -43,6 +43,17 @@ pub inline fn Method.to_date(self, day_count: DayCount, start: NewYear) -> Date 
   }
 }
 
+// Counts up by a step that the compiler doesn't see is 1. It would vectorize a plain loop, and so
+// convert several dates side by side. slow/one_at_a_time.sh checks that it hasn't.
+inline fn one_by_one(size: Size, convert: fn(Int)) {
+  step = min(size, 1)
+  var i = 0
+  while i < size {
+    convert(i)
+    i += step
+  }
+}
+
 // These convert one date at a time. Each method has a loop of its own, so that choosing the method
 // isn't part of the time.
 pub fn Method.each_to_days(self, dates: [Date], start: NewYear, edit counts: [Int]) {
@@ -56,9 +67,9 @@ pub fn Method.each_to_days(self, dates: [Date], start: NewYear, edit counts: [In
   claim terminates
 
   match self {
-    :walk => for i, date in dates { counts[i] = start.to_days(date) }
-    :tables => for i, date in dates { counts[i] = tables.to_days(date) }
-    :eras => for i, date in dates { counts[i] = eras.to_days(date) }
+    :walk => one_by_one(dates.size, i => { counts[i] = start.to_days(dates[i]) })
+    :tables => one_by_one(dates.size, i => { counts[i] = tables.to_days(dates[i]) })
+    :eras => one_by_one(dates.size, i => { counts[i] = eras.to_days(dates[i]) })
   }
 }
 
@@ -73,9 +84,9 @@ pub fn Method.each_to_date(self, counts: [DayCount], start: NewYear, edit dates:
   claim terminates
 
   match self {
-    :walk => for i, count in counts { dates[i] = start.to_date(count) }
-    :tables => for i, count in counts { dates[i] = tables.to_date(count) }
-    :eras => for i, count in counts { dates[i] = eras.to_date(count) }
+    :walk => one_by_one(counts.size, i => { dates[i] = start.to_date(counts[i]) })
+    :tables => one_by_one(counts.size, i => { dates[i] = tables.to_date(counts[i]) })
+    :eras => one_by_one(counts.size, i => { dates[i] = eras.to_date(counts[i]) })
   }
 }
 
