@@ -60,6 +60,8 @@ fn per_date(case: timing.Case) -> timing.Case {
 
 // Returns a case for each mode, range, method and direction, in nanoseconds per date.
 pub fn measure(ranges: [Range], time_per_case: Duration) -> timing.Report {
+  claim before timing.run(options) { options.time_per_case == time_per_case }
+
   workloads = ranges.flat_map(samples_of).map(sample => Workload(sample))
   report = timing.run(timing.Options { time_per_case }, (edit bench) => {
     for mode in Mode.all {

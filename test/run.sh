@@ -50,6 +50,12 @@ expect_exit 0 "$PROGRAM" run 0 0 --time 20ms --only small --save new.json
 expect_exit 0 "$PROGRAM" compare old.json new.json
 [ "$(grep -c '^1970 to 2069, .*, was ' out)" = 12 ]
 
+# Twelve cases of 300 ms take 3.6 seconds. A busy machine can only add to that.
+started=$(date +%s%N)
+expect_exit 0 "$PROGRAM" run 0 0 --only small --time 300ms --save a.json
+took=$((($(date +%s%N) - started) / 1000000))
+[ "$took" -ge 3300 ] || { echo "twelve cases of 300 ms took only $took ms"; exit 1; }
+
 # Reading a pipe to see whether it holds a report would wait forever.
 mkfifo pipe
 expect_exit 2 timeout 20 "$PROGRAM" run 0 0 --time 1ms --save pipe
