@@ -1,10 +1,10 @@
 // The dates that are timed, in three fixed ranges of years, and the calls that convert them.
 import random
 import ./calendar { Date, DayCount }
-import ./eras
 import ./lanes { batch_size }
 import ./methods { Method }
 import ./packed { Converted, Counts, Dates, PackedYear, ShortCount, batch_of }
+import ./tally
 import ./walk
 
 // This is too many for the processor to learn the branches by heart.
@@ -31,8 +31,8 @@ pub table Mode | title: Str      | name_suffix: Str {
 // Returns the same days in every run, in a random order. There's one from each equal slice of the
 // range, so that even a thin sample is as far from 1970, on average, as the whole range is.
 fn sample_days(range: Range, size: Size) -> List<ShortCount> {
-  first = eras.to_days(Date(range.first, 1, 1))
-  length = eras.to_days(Date(range.last, 12, 31)) + 1 - first
+  first = tally.first_count(range.first)
+  length = tally.first_count(range.last + 1) - first
   var rng = random.new(1)
   var days = List.filled_by(size, i => {
     ShortCount(first + rng.between(i * length / size, (i + 1) * length / size - 1))
@@ -61,7 +61,7 @@ fn Range.sample_size_for(self, method: Method) -> Size {
 pub fn samples_of(range: Range) -> List<Sample> {
   Method.all.chunks_by(method => range.sample_size_for(method)).map(methods => {
     days = sample_days(range, range.sample_size_for(methods[0]))
-    dates = days.map(day => eras.to_date(day))
+    dates = days.map(tally.date_of)
     Sample {
       range,
       methods,

@@ -1,3 +1,5 @@
+import ./eras
+
 test "a sample covers its range evenly, out of order" {
   range = each(Range.all)
   days = sample_days(range, range.walk_sample_size)

@@ -1,0 +1,48 @@
+// Counts off the calendar by whole eras from 1970, and then by years and months. The timed dates
+// and their counts come from here and from no method, so that a method's mistake can't be blamed on
+// the others.
+import ./calendar {
+  Date, Month, Year, days_in_era, days_in_month, days_in_year, epoch_year, is_leap,
+}
+import ./counting { count_of, days_before_month, new_year_count, year_length }
+import ./packed { ShortCount }
+
+// The day count of this year's January 1.
+pub fn first_count(year: Year) -> Int {
+  claim result == new_year_count(year)
+
+  eras = (year - epoch_year).floor_div(400)
+  var count = eras * days_in_era
+  for passed in epoch_year + 400 * eras..year {
+    invariant count == new_year_count(passed)
+
+    proof year_length(passed)
+    count += days_in_year(passed)
+  }
+
+  count
+}
+
+pub fn date_of(count: ShortCount) -> Date {
+  claim count_of(result) == count
+
+  var year = epoch_year + 400 * Int(count).floor_div(days_in_era)
+  var days_left = Int(count).floor_mod(days_in_era)
+  while days_left >= days_in_year(year) {
+    invariant 0 <= days_left == count - new_year_count(year)
+
+    proof year_length(year)
+    days_left -= days_in_year(year)
+    year += 1
+  }
+
+  var month: Month = 1
+  while days_left >= days_in_month(year, month) {
+    invariant days_left + days_before_month(is_leap(year), month) == count - new_year_count(year)
+
+    days_left -= days_in_month(year, month)
+    month += 1
+  }
+
+  Date(year, month, days_left + 1)
+}
