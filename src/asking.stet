@@ -1,10 +1,11 @@
-// How the check puts its questions to a method.
+// How the check and the timer put their questions to a method.
 //
 // The real methods are never wrong, so a check that missed wrong answers would pass with them. This
 // port lets a test spoil an answer on its way back, and makes a proof allow for any answer at all.
 import ./calendar { Date, DayCount }
 import ./methods { Method }
 import ./quiz { Quiz, Replies }
+import ./samples { Direction, Mode, Output, Sample }
 import ./walk { NewYear }
 
 // What a method gave for a date, and for that date's day count, which may not be a date at all.
@@ -15,6 +16,15 @@ pub port Ask {
 
   // The replies are written over `room`, since clearing new ones slows the check by a seventh.
   whole_year(method: Method, questions: Quiz, start: NewYear, take room: Replies) pure -> Replies
+
+  // This is the call that's timed.
+  whole_sample(
+    method: Method,
+    sample: Sample,
+    direction: Direction,
+    mode: Mode,
+    take room: Output,
+  ) pure -> Output
 }
 
 default Ask = RealMethods {}
@@ -56,5 +66,19 @@ RealMethods is Ask {
     method.all_to_days(questions.dates, start, edit room.counts)
     method.all_to_dates(questions.counts, start, edit room.dates)
     room
+  }
+
+  fn whole_sample(
+    self,
+    method: Method,
+    sample: Sample,
+    direction: Direction,
+    mode: Mode,
+    take room: Output,
+  ) -> Output {
+    claim Sample.convert.calls.size == 1
+    claim Sample.convert(sample, method, direction, mode) returned (result)
+
+    sample.convert(method, direction, mode, room)
   }
 }

@@ -1,5 +1,6 @@
 // Times each method, in each direction and mode, over three fixed ranges of years.
 import extra/timing
+import ./asking { Ask }
 import ./methods { Method }
 import ./samples { Direction, Mode, Range, Sample, room_for, samples_of }
 
@@ -28,7 +29,7 @@ fn Workload.time_case(
     name == case_name(@sample.range, direction, method, mode)
   }
 
-  claim before Sample.convert(sample, timed_method, timed_direction, timed_mode) {
+  claim before Ask.whole_sample(timed_method, sample, timed_direction, timed_mode) {
     sample == @sample
       and timed_method == method
       and timed_direction == direction
@@ -39,7 +40,7 @@ fn Workload.time_case(
     case_name(@sample.range, direction, method, mode),
     @size,
     size => room_for(size, direction, mode),
-    (take room) => @sample.convert(method, direction, mode, room),
+    (take room) => Ask.whole_sample(method, @sample, direction, mode, room),
   )
 }
 

@@ -1,3 +1,5 @@
+import ./samples { Output }
+
 // Every reading is a millisecond after the one before, so every timed call takes a millisecond.
 shared type TickingClock { readings: Int = 0 }
 
@@ -32,4 +34,22 @@ test "times are divided by the size of the sample" {
   }
 
   expect per_date(whole) == timing.Case { name: "a", samples_ns: [10.0, 1.5], overhead_ns: 0.25 }
+}
+
+// These convert no samples, which keeps a test of many calls quick.
+type IdleMethods {}
+
+IdleMethods is Ask {
+  forward one_date, whole_year
+
+  fn whole_sample(self, _: Method, _: Sample, _: Direction, _: Mode, take room: Output) -> Output {
+    room
+  }
+}
+
+test "twelve cases take about twelve times as long as was asked for each"
+    with Ask = IdleMethods {}, FineClock = TickingClock {} {
+  time_per_case = 4s  // Beside this, the clock's own readings between rounds count for little.
+  expect measure([:small], time_per_case).cases.size == 12
+  expect time_per_case * 12 <= Duration.from_ms(FineClock.readings) < time_per_case * 13
 }

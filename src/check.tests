@@ -89,7 +89,7 @@ test "a mismatch says what was expected and what came" {
 data Skipping { method: Method, day: DayCount, is_count_skipped: Bool }
 
 Skipping is Ask {
-  forward one_date
+  forward one_date, whole_sample
 
   fn whole_year(
     self,

@@ -37,6 +37,8 @@ pub fn Fault.mismatch(self) -> Mismatch {
 pub data FaultyMethods { faults: List<Fault> }
 
 pub FaultyMethods is Ask {
+  forward whole_sample
+
   fn one_date(self, method: Method, date: Date, day_count: DayCount, start: NewYear) -> Answers {
     fault = @faults.first_where(one => one.method == method and one.day == day_count)
       else return Ask.one_date(method, date, day_count, start)
