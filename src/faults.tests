@@ -7,6 +7,7 @@ import ./lanes { batch_size }
 import ./methods { Method }
 import ./packed { month_unit, year_unit }
 import ./quiz { Quiz, Replies, batches_in_year }
+import ./samples { Direction, Mode, Output, Sample }
 import ./walk { NewYear }
 
 // For one day, one method's count is off by count_error, and its date has this month and day.
@@ -29,16 +30,19 @@ fn Fault.answers(self) -> Answers {
   Answers { day_count: @day + @count_error, date }
 }
 
+fn Fault.packed_date(self) -> i32 {
+  i32(year_unit * eras.to_date(@day).year + month_unit * @month + @day_of_month)
+}
+
 // What the check should report.
 pub fn Fault.mismatch(self) -> Mismatch {
   Mismatch { method: @method, date: eras.to_date(@day), day_count: @day, actual: @answers() }
 }
 
-pub data FaultyMethods { faults: List<Fault> }
+// A timed sample's answers are only spoiled in these modes.
+pub data FaultyMethods { faults: List<Fault>, modes: List<Mode> = Mode.all }
 
 pub FaultyMethods is Ask {
-  forward whole_sample
-
   fn one_date(self, method: Method, date: Date, day_count: DayCount, start: NewYear) -> Answers {
     fault = @faults.first_where(one => one.method == method and one.day == day_count)
       else return Ask.one_date(method, date, day_count, start)
@@ -59,11 +63,35 @@ pub FaultyMethods is Ask {
         (batch, k) = (at / batch_size, at % batch_size)
         if fault.method != method or questions.counts[batch][k] != fault.day { continue }
         replies.counts[batch][k] += i32(fault.count_error)
-        replies.dates[batch][k] =
-          i32(year_unit * start.year + month_unit * fault.month + fault.day_of_month)
+        replies.dates[batch][k] = fault.packed_date()
       }
     }
 
     replies
+  }
+
+  fn whole_sample(
+    self,
+    method: Method,
+    sample: Sample,
+    direction: Direction,
+    mode: Mode,
+    take room: Output,
+  ) -> Output {
+    var output = Ask.whole_sample(method, sample, direction, mode, room)
+    for fault in @faults {
+      if fault.method != method or not @modes.has(mode) { continue }
+      at = sample.counts.find(fault.day) else continue
+      (batch, k) = (at / batch_size, at % batch_size)
+      match (mode, direction) {
+        (:in_batches, :to_days) => output.batches[batch][k] += i32(fault.count_error)
+        (:in_batches, :to_date) => output.batches[batch][k] = fault.packed_date()
+        (:singly, :to_days) => output.counts[at] += fault.count_error
+        (:singly, :to_date) =>
+          output.dates[at] = fault.answers().date else panic("it's a real date")
+      }
+    }
+
+    output
   }
 }

@@ -7,6 +7,7 @@ import server/scenarios {
 import ./asking { Ask }
 import ./faults { FaultyMethods, wrong_count }
 import ./methods { Method }
+import ./samples { Mode, Range, samples_of }
 
 fn with_tool(scene: fn()) { scenarios.run(main, autostart: false, scene) }
 
@@ -124,6 +125,17 @@ test "after a wrong answer it exits with 1, and times and saves nothing" with sc
       }
 
       expect read_file("a.json") == saved and read_file("b.json") is none
+    })
+  }
+}
+
+test "a wrong answer on the walk's long way to a timed date stops the run" with scenarios {
+  fault = wrong_count(:walk, samples_of(:wide)[0].counts[0])
+  with Ask = FaultyMethods { faults: [fault], modes: [:in_batches] } {
+    with_tool(() => {
+      expect run_command("run 0 0 --save a.json")
+        == CommandResult { exit_code: 1, stderr: "datebench: {fault.mismatch()}\n" }
+      expect read_file("a.json") is none
     })
   }
 }
