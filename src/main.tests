@@ -1,11 +1,12 @@
 // These tests run the real main on a simulated machine.
 import json { Json }
+import sim
 import extra/timing
 import server/scenarios {
   CommandResult, check_all_or_nothing, check_concurrent, read_file, run_command, write_file,
 }
 import ./asking { Ask }
-import ./faults { FaultyMethods, wrong_count }
+import ./faults { FaultyMethods, wrong_count, wrong_date }
 import ./methods { Method }
 import ./samples { Mode, Range, samples_of }
 
@@ -134,6 +135,24 @@ test "a wrong answer on the walk's long way to a timed date stops the run" with 
   with Ask = FaultyMethods { faults: [fault], modes: [:in_batches] } {
     with_tool(() => {
       expect run_command("run 0 0 --save a.json")
+        == CommandResult { exit_code: 1, stderr: "datebench: {fault.mismatch()}\n" }
+      expect read_file("a.json") is none
+    })
+  }
+}
+
+test "no time is printed or saved after a wrong answer for any date that's timed" (position: u16)
+    with scenarios {
+  set_time_limit(120s)  // It runs the whole command for each method, mode and direction.
+  (range, method, mode) = (sim.one_of(Range.all), each(Method.all), each(Mode.all))
+  samples = samples_of(range)
+  sample = samples.first_where(one => one.methods.has(method)) else panic("it's timed")
+  day = sample.counts[position % sample.counts.size]
+  fault = each(wrong_count(method, day), wrong_date(method, day, day + 1))
+  with Ask = FaultyMethods { faults: [fault], modes: [mode] } {
+    with_tool(() => {
+      // No year that far off is timed, so checking it can't find the fault.
+      expect run_command("run 2000000 2000000 --only {range.name} --save a.json")
         == CommandResult { exit_code: 1, stderr: "datebench: {fault.mismatch()}\n" }
       expect read_file("a.json") is none
     })
