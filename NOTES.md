@@ -27,18 +27,22 @@
 9. No build is called clearly faster beside a slower time, or clearly slower beside a faster one.
 10. A time in batches is never shown, saved or compared as a time for one date at a time, nor the
     other way round.
+11. No time is printed or saved for a conversion that gave a wrong answer on the dates that are timed.
 
 ## Other rules
-- While checking, the walk sets out from the start of each date's year, which it reached by walking.
-  While it's timed, it sets out from 1970 for every date. A batch starts from the March 1 before that.
-- The check runs the batch functions that are timed. It runs the ones for single dates only in years
-  beyond 4,000,000 either way. It never sends a batch on a long walk, as the medium and wide ranges do.
+- While checking the given years, the walk sets out from the start of each date's year, which it
+  reached by walking. While it's timed, it sets out from 1970 for every date. A batch starts from the
+  March 1 before that.
+- The given years are checked in batches, and one date at a time only beyond 4,000,000 either way.
+- `run` then checks each method on the dates that it's about to time, by the code that it will time,
+  in both directions, in batches and one at a time. Those dates aren't in the count that it prints.
 - Each method is timed on the same dates in batches of 64 and one at a time. One at a time, each date
   or count is converted alone, unpacked, and shares no work with another.
 - Both kinds of time are saved as one run. A name that ends in `, one at a time` is that kind, and any
   other is a time in batches, in older reports too.
 - A time doesn't include packing the dates, or making room for the answers.
-- The check stops at a wrong answer, and reports the earliest. Nothing is then timed or saved.
+- After a wrong answer, nothing goes to standard output, and nothing is timed or saved. The one that's
+  reported is the earliest in the given years, or if they passed, the earliest of the timed dates.
 - Each range is timed on the same 16,384 dates in every run, spread evenly and shuffled. The walk gets
   1,024 dates in the medium range and 64 in the wide one, because it's slow there.
 - A time under 1 ns is printed with three decimals, and any other with two.

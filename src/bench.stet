@@ -2,7 +2,7 @@
 import extra/timing
 import ./asking { Ask }
 import ./methods { Method }
-import ./samples { Direction, Mode, Range, Sample, room_for, samples_of }
+import ./samples { Direction, Mode, Range, Sample, room_for }
 
 // Saved reports are compared by these names. If a range's years change, so do its cases' names.
 pub fn case_name(range: Range, direction: Direction, method: Method, mode: Mode) -> Text {
@@ -59,11 +59,11 @@ fn per_date(case: timing.Case) -> timing.Case {
   }
 }
 
-// Returns a case for each mode, range, method and direction, in nanoseconds per date.
-pub fn measure(ranges: [Range], time_per_case: Duration) -> timing.Report {
+// Returns a case for each mode, sample, method and direction, in nanoseconds per date.
+pub fn measure(samples: [Sample], time_per_case: Duration) -> timing.Report {
   claim before timing.run(options) { options.time_per_case == time_per_case }
 
-  workloads = ranges.flat_map(samples_of).map(sample => Workload(sample))
+  workloads = samples.map(sample => Workload(sample))
   report = timing.run(timing.Options { time_per_case }, (edit bench) => {
     for mode in Mode.all {
       for workload in workloads { workload.time(mode, edit bench) }

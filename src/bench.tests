@@ -1,4 +1,4 @@
-import ./samples { Output }
+import ./samples { Output, samples_of }
 
 // Every reading is a millisecond after the one before, so every timed call takes a millisecond.
 shared type TickingClock { readings: Int = 0 }
@@ -22,7 +22,8 @@ test "a case's time is for one date" with FineClock = TickingClock {} {
   ]
 
   singly = expected.map(((name, ns)) => ("{name}, one at a time", ns))
-  expect measure([:wide], 1ms).cases.map(case => (case.name, case.median())) == expected + singly
+  expect measure(samples_of(:wide), 1ms).cases.map(case => (case.name, case.median()))
+    == expected + singly
 }
 
 test "times are divided by the size of the sample" {
@@ -50,6 +51,6 @@ IdleMethods is Ask {
 test "twelve cases take about twelve times as long as was asked for each"
     with Ask = IdleMethods {}, FineClock = TickingClock {} {
   time_per_case = 4s  // Beside this, the clock's own readings between rounds count for little.
-  expect measure([:small], time_per_case).cases.size == 12
+  expect measure(samples_of(:small), time_per_case).cases.size == 12
   expect time_per_case * 12 <= Duration.from_ms(FineClock.readings) < time_per_case * 13
 }

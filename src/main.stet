@@ -9,7 +9,8 @@ import ./calendar { Year }
 import ./check { Years }
 import ./reports
 import ./results
-import ./samples { Mode, Range }
+import ./sample_check
+import ./samples { Mode, Range, Sample, samples_of }
 
 // Checks and times three ways to convert Gregorian dates to day counts and back.
 type Command =
@@ -36,17 +37,23 @@ fn years_between(first: Year, last: Year) -> Years {
   Years { first, last }
 }
 
-fn check_years(years: Years) {
-  // It only says that all is well once the check has passed.
-  claim before Console.print(_) { check.check(years) returned _ }
+// Checks every date in these years, and then the samples that are about to be timed.
+fn check_all(years: Years, to_be_timed: [Sample]) {
+  // It only says that all is well once both checks have passed.
+  claim before Console.print(_) {
+    check.check(years) returned _ and sample_check.check(to_be_timed) returned _
+  }
 
   dates = check.check(years)
+  sample_check.check(to_be_timed)
   Console.print("Checked {dates.with_commas()} dates, in the years {years.first} to {years.last}.")
   Console.print("All three methods agree, and every date comes back from its day count.")
 }
 
 fn run(years: Years, options: Run) {
-  claim before bench.measure(_, time) { time == options.time }
+  claim before bench.measure(timed, time) {
+    sample_check.check(timed) returned _ and time == options.time
+  }
 
   // What was measured is saved once, in the file that was named.
   claim before reports.add_run(path, added) {
@@ -60,9 +67,10 @@ fn run(years: Years, options: Run) {
   }
 
   reports.check_destination(options.save.path())
-  check_years(years)
   ranges: List<Range> = if options.only is some(range) { [range] } else { Range.all }
-  report = bench.measure(ranges, options.time)
+  samples = ranges.flat_map(samples_of)
+  check_all(years, samples)
+  report = bench.measure(samples, options.time)
   for mode in Mode.all {
     Console.print("\n" + results.table_text(report, ranges, mode).trim_end())
   }
@@ -83,7 +91,7 @@ fn perform(command: Command) {
   }
 
   match command {
-    :check(first, last) => check_years(years_between(first, last))
+    :check(first, last) => check_all(years_between(first, last), [])
     :run(first, last, options) => run(years_between(first, last), options)
     :compare(earlier, later) => compare(earlier.path(), later.path())
   }
@@ -95,7 +103,7 @@ fn report_error(exit_code: u8, message: Str) -> u8 {
 
 fn main() -> u8 {
   // It exits with 1 after a wrong answer, and at no other time.
-  claim (result == 1) == check.check failed _
+  claim (result == 1) == (check.check failed _ or sample_check.check failed _)
 
   // It exits with 0 only after doing all that the command line asked, which may be to print help.
   claim result != 0

@@ -76,12 +76,14 @@ pub fn samples_of(range: Range) -> List<Sample> {
 // A sample's answers in one direction and mode, which use just one of these lists.
 pub data Output { batches: List<Converted> = [], counts: List<Int> = [], dates: List<Date> = [] }
 
-// Room for the answers is made before the clock starts.
+// Room for the answers is made before the clock starts. Until they're written, they're all wrong.
 pub fn room_for(size: Size, direction: Direction, mode: Mode) -> Output {
   match (mode, direction) {
-    (:in_batches, _) => Output { batches: List.filled(size / batch_size, [i32(0); batch_size]) }
-    (:singly, :to_days) => Output { counts: List.filled(size, 0) }
-    (:singly, :to_date) => Output { dates: List.filled(size, Date(1970, 1, 1)) }
+    (:in_batches, _) => Output {
+      batches: List.filled(size / batch_size, [i32.min_value(); batch_size]),
+    }
+    (:singly, :to_days) => Output { counts: List.filled(size, Int.min_value()) }
+    (:singly, :to_date) => Output { dates: List.filled(size, Date(calendar.min_year, 1, 1)) }
   }
 }
 
