@@ -9,44 +9,39 @@ pub fn case_name(range: Range, direction: Direction, method: Method, mode: Mode)
   "{range.first} to {range.last}, {direction.title}, {method.name}{mode.name_suffix}"
 }
 
-// A sample, and its size in the form that the timer takes.
-data Workload { sample: Sample, size: timing.Inputs<Size> }
-
-fn Workload.new(take sample: Sample) -> Workload {
-  size = timing.inputs_with_size([Size(sample.dates.size)], "date", count => count)
-  Workload { sample, size }
-}
-
 // The time that's filed under a case's name is that of its own range, direction, method and mode.
-fn Workload.time_case(
-  self,
+fn time_case(
+  sample: Sample,
+  size: timing.Inputs<Size>,
   method: Method,
   direction: Direction,
   mode: Mode,
   edit bench: timing.Bench,
 ) {
   claim before timing.Bench.time_with_setup(_, name) {
-    name == case_name(@sample.range, direction, method, mode)
+    name == case_name(sample.range, direction, method, mode)
   }
 
-  claim before Ask.whole_sample(timed_method, sample, timed_direction, timed_mode) {
-    sample == @sample
+  claim before Ask.whole_sample(timed_method, timed_sample, timed_direction, timed_mode) {
+    timed_sample == sample
       and timed_method == method
       and timed_direction == direction
       and timed_mode == mode
   }
 
   bench.time_with_setup(
-    case_name(@sample.range, direction, method, mode),
-    @size,
-    size => room_for(size, direction, mode),
-    (take room) => Ask.whole_sample(method, @sample, direction, mode, room),
+    case_name(sample.range, direction, method, mode),
+    size,
+    dates => room_for(dates, direction, mode),
+    (take room) => Ask.whole_sample(method, sample, direction, mode, room),
   )
 }
 
-fn Workload.time(self, mode: Mode, edit bench: timing.Bench) {
-  for method in @sample.methods {
-    for direction in Direction.all { @time_case(method, direction, mode, edit bench) }
+fn time_sample(sample: Sample, size: timing.Inputs<Size>, mode: Mode, edit bench: timing.Bench) {
+  claim before Ask.whole_sample(method, timed) { timed == sample and sample.methods.has(method) }
+
+  for method in sample.methods {
+    for direction in Direction.all { time_case(sample, size, method, direction, mode, edit bench) }
   }
 }
 
@@ -61,12 +56,18 @@ fn per_date(case: timing.Case) -> timing.Case {
 
 // Returns a case for each mode, sample, method and direction, in nanoseconds per date.
 pub fn measure(samples: [Sample], time_per_case: Duration) -> timing.Report {
+  // It only times what sample_check checks, which is these samples by their own methods.
+  claim before Ask.whole_sample(method, sample) {
+    samples.has(sample) and sample.methods.has(method)
+  }
+
   claim before timing.run(options) { options.time_per_case == time_per_case }
 
-  workloads = samples.map(sample => Workload(sample))
+  sizes =
+    samples.map(sample => timing.inputs_with_size([Size(sample.dates.size)], "date", size => size))
   report = timing.run(timing.Options { time_per_case }, (edit bench) => {
     for mode in Mode.all {
-      for workload in workloads { workload.time(mode, edit bench) }
+      for i, sample in samples { time_sample(sample, sizes[i], mode, edit bench) }
     }
   })
 

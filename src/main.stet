@@ -51,9 +51,7 @@ fn check_all(years: Years, to_be_timed: [Sample]) {
 }
 
 fn run(years: Years, options: Run) {
-  claim before bench.measure(timed, time) {
-    sample_check.check(timed) returned _ and time == options.time
-  }
+  claim before bench.measure(_, time) { time == options.time }
 
   // What was measured is saved once, in the file that was named.
   claim before reports.add_run(path, added) {
@@ -110,8 +108,13 @@ fn main() -> u8 {
     or cli.report returned 0
     or any cli.read<Command>(_) returned command { perform(command) returned _ }
 
-  // Nothing is timed or saved until the check has passed.
+  // Nothing is timed or saved until both checks have passed, and just what was checked is timed.
+  claim before bench.measure(timed) { sample_check.check(timed) returned _ }
   claim before bench.measure { check.check returned _ and check.check never failed _ }
+  claim before reports.add_run {
+    sample_check.check returned _ and sample_check.check never failed _
+  }
+
   claim before reports.add_run { check.check returned _ and check.check never failed _ }
   claim never uses files except [files.read, file_details.with_parent, reports.add_run]
 

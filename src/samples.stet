@@ -1,9 +1,10 @@
 // The dates that are timed, in three fixed ranges of years, and the calls that convert them.
 import random
 import ./calendar { Date, DayCount }
+import ./counting { count_of }
 import ./lanes { batch_size }
 import ./methods { Method }
-import ./packed { Converted, Counts, Dates, PackedYear, ShortCount, batch_of }
+import ./packed { Converted, Counts, Dates, PackedYear, ShortCount, batch_of, stands_for }
 import ./tally
 import ./walk
 
@@ -52,6 +53,40 @@ pub type Sample {
   pub readonly date_batches: List<Dates>,
   pub readonly count_batches: List<Counts>,
 }
+  claim @dates.size == @counts.size == batch_size * @date_batches.size
+    and @count_batches.size == @date_batches.size
+  claim every at in 0..@dates.size { count_of(@dates[at]) == @counts[at] }
+  claim every batch in 0..@date_batches.size {
+    every k in 0..batch_size {
+      @count_batches[batch][k] == @counts[batch * batch_size + k]
+        and stands_for(@date_batches[batch][k], @counts[batch * batch_size + k])
+    }
+  }
+
+fn in_batches<T: Plain + Equal>(items: [T]) -> List<[T; batch_size]> {
+  claim result.size == items.size / batch_size
+  claim every i in 0..result.size {
+    every k in 0..batch_size { result[i][k] == items[i * batch_size + k] }
+  }
+
+  List.filled_by(items.size / batch_size, i => batch_of(k => items[i * batch_size + k]))
+}
+
+fn Sample.new(range: Range, methods: [Method], days: [ShortCount]) -> Sample {
+  require days.size % batch_size == 0
+
+  dates = days.map(tally.date_of)
+  packed_dates = dates.map(date => packed.pack(date))
+  prove every at in 0..days.size { stands_for(packed_dates[at], days[at]) }
+  Sample {
+    range,
+    methods,
+    dates,
+    counts: days.map(day => DayCount(day)),
+    date_batches: in_batches(packed_dates),
+    count_batches: in_batches(days),
+  }
+}
 
 fn Range.sample_size_for(self, method: Method) -> Size {
   if method is :walk { @walk_sample_size } else { sample_size }
@@ -60,16 +95,7 @@ fn Range.sample_size_for(self, method: Method) -> Size {
 // Methods that get the same days share one sample.
 pub fn samples_of(range: Range) -> List<Sample> {
   Method.all.chunks_by(method => range.sample_size_for(method)).map(methods => {
-    days = sample_days(range, range.sample_size_for(methods[0]))
-    dates = days.map(tally.date_of)
-    Sample {
-      range,
-      methods,
-      dates,
-      counts: days.map(day => DayCount(day)),
-      date_batches: dates.chunks(batch_size).map(chunk => batch_of(k => packed.pack(chunk[k]))),
-      count_batches: days.chunks(batch_size).map(chunk => batch_of(k => chunk[k])),
-    }
+    Sample(range, methods, sample_days(range, range.sample_size_for(methods[0])))
   })
 }
 

@@ -13,7 +13,7 @@ test "a sample covers its range evenly, out of order" {
   expect (years.count(year => year < middle) - days.size / 2).abs() <= 1
 }
 
-fn in_batches(size: Size, item: fn(Int) -> Int) -> List<Converted> {
+fn batches_of(size: Size, item: fn(Int) -> Int) -> List<Converted> {
   List.filled_by(size / batch_size, i => batch_of(k => i32(item(i * batch_size + k))))
 }
 
@@ -25,8 +25,8 @@ test "the timed loops convert every date, and the same ones in both modes" {
     size = sample.counts.size
     dates = sample.counts.map(count => eras.to_date(count))
     expected = match (mode, direction) {
-      (:in_batches, :to_days) => Output { batches: in_batches(size, i => sample.counts[i]) }
-      (:in_batches, :to_date) => Output { batches: in_batches(size, i => packed.pack(dates[i])) }
+      (:in_batches, :to_days) => Output { batches: batches_of(size, i => sample.counts[i]) }
+      (:in_batches, :to_date) => Output { batches: batches_of(size, i => packed.pack(dates[i])) }
       (:singly, :to_days) => Output { counts: sample.counts.map(count => Int(count)) }
       (:singly, :to_date) => Output { dates }
     }

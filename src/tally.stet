@@ -24,7 +24,7 @@ pub fn first_count(year: Year) -> Int {
 }
 
 pub fn date_of(count: ShortCount) -> Date {
-  claim count_of(result) == count
+  claim count_of(result) == count and packed.min_year <= result.year <= packed.max_year
 
   var year = epoch_year + 400 * Int(count).floor_div(days_in_era)
   var days_left = Int(count).floor_mod(days_in_era)
