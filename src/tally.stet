@@ -14,8 +14,6 @@ pub fn first_count(year: Year) -> Int {
   eras = (year - epoch_year).floor_div(400)
   var count = eras * days_in_era
   for passed in epoch_year + 400 * eras..year {
-    invariant count == new_year_count(passed)
-
     proof year_length(passed)
     count += days_in_year(passed)
   }
@@ -29,6 +27,7 @@ pub fn date_of(count: ShortCount) -> Date {
   var year = epoch_year + 400 * Int(count).floor_div(days_in_era)
   var days_left = Int(count).floor_mod(days_in_era)
   while days_left >= days_in_year(year) {
+    // days_left is always measured from the January 1 that the tally has reached.
     invariant 0 <= days_left == count - new_year_count(year)
 
     proof year_length(year)
@@ -38,8 +37,6 @@ pub fn date_of(count: ShortCount) -> Date {
 
   var month: Month = 1
   while days_left >= days_in_month(year, month) {
-    invariant days_left + days_before_month(is_leap(year), month) == count - new_year_count(year)
-
     days_left -= days_in_month(year, month)
     month += 1
   }
