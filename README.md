@@ -10,8 +10,8 @@ other, and times them. Day 0 is 1970-01-01. Year 0 is 1 BC, and year -1 is 2 BC.
 | [eras](src/eras.stet) | Branch-light arithmetic on 400-year eras, after Neri and Schneider | [eras_batch](src/eras_batch.stet) |
 
 In the years -4,000,000 to 4,000,000, a date or a count is [packed](src/packed.stet) into 32 bits,
-and each method converts 64 at a time with vector instructions. That's what is timed, so the times
-are for converting dates in bulk. Further out, dates are converted one at a time.
+and each method converts 64 at a time with vector instructions. Further out, dates are converted one
+at a time. Each method is timed both ways, on the same dates, since they rank differently.
 
 ## Running it
 Build it with `stet release -o out/datebench`.
@@ -20,24 +20,36 @@ Build it with `stet release -o out/datebench`.
     out/datebench run -400 2400 --save old.json
 
 `check` converts every date from the first year through the last with each method, in both
-directions. On four cores with AVX-512 it gets through about 4 billion dates, or 11 million years, a
-second. It's some 4 times slower with only AVX2, and 20 times slower for years that can't be packed.
+directions. On four cores with AVX-512 it gets through about 1.2 billion dates, or 3.4 million years, a
+second. It's some 2.5 times slower with only AVX2, and 14 times slower for years that can't be packed.
 
-`run` does that too. Then it spends some 9 seconds timing the methods over three fixed ranges, and
-adds the times to the report that you name. Its folder has to exist.
+`run` does that too, and checks each method on the very dates that it will time. Then it spends some
+18 seconds timing the methods over three fixed ranges, and adds the times to the report that you name.
+Its folder has to exist.
 
+    Time per date, in batches:
+    range   years                conversion           walk  spread    tables  spread      eras  spread  winner
+    small   1970 to 2069         date to days      1.26 ns   59.8%  0.332 ns   18.6%  0.300 ns   20.3%  eras
+    small   1970 to 2069         days to date      2.69 ns   11.7%  0.423 ns   19.7%  0.424 ns   21.9%  unclear
+    medium  -9999 to 9999        date to days     64.54 ns   18.6%  0.330 ns   19.0%  0.295 ns   21.0%  eras
+    medium  -9999 to 9999        days to date     68.33 ns   19.7%  0.420 ns   19.1%  0.421 ns   24.7%  unclear
+    wide    -1000000 to 1000000  date to days  4,550.45 ns    7.4%  0.332 ns   23.3%  0.299 ns   21.6%  eras
+    wide    -1000000 to 1000000  days to date  4,568.63 ns    8.5%  0.427 ns   25.2%  0.428 ns   24.8%  unclear
+
+    Time per date, one at a time:
     range   years                conversion           walk  spread   tables  spread     eras  spread  winner
-    small   1970 to 2069         date to days      0.79 ns    1.8%  0.11 ns    1.9%  0.10 ns    2.2%  eras
-    small   1970 to 2069         days to date      1.28 ns    1.9%  0.14 ns    1.9%  0.15 ns    2.1%  tables
-    medium  -9999 to 9999        date to days     22.82 ns    1.8%  0.11 ns    1.8%  0.10 ns    2.0%  eras
-    medium  -9999 to 9999        days to date     24.82 ns    1.8%  0.14 ns    2.0%  0.15 ns    2.1%  tables
-    wide    -1000000 to 1000000  date to days  1,566.16 ns    1.8%  0.11 ns    1.9%  0.10 ns    1.9%  eras
-    wide    -1000000 to 1000000  days to date  1,569.03 ns    1.8%  0.14 ns    1.6%  0.15 ns    2.1%  tables
+    small   1970 to 2069         date to days     32.52 ns   50.2%  2.87 ns   44.5%  3.06 ns   53.2%  tables
+    small   1970 to 2069         days to date     51.60 ns   26.2%  4.49 ns   43.5%  3.85 ns   47.9%  eras
+    medium  -9999 to 9999        date to days     73.06 ns   22.8%  2.93 ns   42.4%  3.03 ns   34.3%  unclear
+    medium  -9999 to 9999        days to date     86.94 ns   20.1%  4.45 ns   35.6%  3.77 ns   43.4%  eras
+    wide    -1000000 to 1000000  date to days  4,592.66 ns    7.2%  2.88 ns   29.8%  2.99 ns   44.0%  unclear
+    wide    -1000000 to 1000000  days to date  4,508.66 ns    5.1%  4.43 ns   33.9%  3.77 ns   28.8%  eras
 
 A time is the median of many rounds, for one date. The spread is their interquartile range, as a
-share of the median. A winner has to be over 5% faster than each other method, in too many rounds
-for it to be chance, and has to have the lowest time. It depends on the processor: without AVX-512,
-eras wins both ways. `--only small` times just one range, and `--time 50ms` shortens each measurement.
+share of the median, and is wide here because the machine's speed varied. A winner has to be over 5%
+faster than each other method, in too many rounds for it to be chance, and has to have the lowest
+time. It depends on the processor: without AVX-512, eras wins both ways in batches. In both tables,
+`--only small` times just one range, and `--time 50ms` shortens each measurement.
 
 To compare two builds, keep a report for each. Run them in turn at least six times each, since with
 fewer runs no change is called clear. If one report has more runs, only its latest are used, so you
@@ -45,6 +57,12 @@ can keep adding to a baseline.
 
     out/datebench run -400 2400 --save new.json
     out/datebench compare old.json new.json
+
+In a comparison, "best" is the lowest of the compared runs' times, and "spread" is their interquartile
+range over their median. A case that's timed one at a time has `, one at a time` after its name.
+
+Older reports still open, and their times count as times in batches. Don't compare those from before
+the tuning that brought in batches: they hold times for single dates, under the batches' names.
 
 It exits with 1 if a method gave a wrong answer, and with 2 for a wrong command line or a report that
 can't be read or saved.
@@ -67,17 +85,23 @@ These are proved of the tool around them. Each says where its proof stops.
   both directions, and wrote the right answer. It counts those dates rightly too. This doesn't rely
   on the methods' being right: it holds whatever they answer, as long as the same question gets the
   same answer. That right answers do pass, and that the count is the one printed, are only tested.
-- **A wrong answer** that the check finds makes the tool exit with 1, and nothing else does. Nothing
-  is timed or saved until the check has passed. It exits with 0 only if the command ran to its end,
-  or it printed help. Which wrong answer is reported, and that a good command isn't refused, are only
-  tested.
+- **What's timed** has been checked. A method is only timed on dates for which the same call gave
+  the right answers, in both directions, in batches and one at a time. This too holds whatever the
+  methods answer, as long as the same question gets the same answer. That right answers do pass, and
+  that an answer which was never written doesn't, are only tested.
+- **A wrong answer** that either check finds makes the tool exit with 1, and nothing else does. Nothing
+  is timed or saved until both have passed. It exits with 0 only if the command ran to its end, or it
+  printed help. Which wrong answer is reported, and that a good command isn't refused, are only tested.
 - **A method's name** runs that method's conversions, and not another's, when it's checked and when
-  it's timed. The timed walk sets out from 1970. Which dates it's timed on, dividing to get the time
-  for one date, and showing and saving that time under the right name are only tested.
+  it's timed. A case in batches runs the batch code, and one that's one at a time converts each date by
+  its own call. The timed walk sets out from 1970, and extra/timing is given the `--time` that you
+  asked for. Which dates it's timed on, how long that really takes, dividing to get the time for one
+  date, and showing and saving that time under the right name and heading are only tested.
 - **A winner** is named just when it has a lower time than both of the others, and extra/timing calls
   it faster than both. That this means over 5% faster, and not by chance, is only tested.
 - **A later build** is judged faster just when its time is lower and extra/timing calls it faster, and
-  likewise for slower. Choosing the runs to compare, and printing the verdict, are only tested.
+  likewise for slower. Choosing the runs to compare, their best and spread, and printing the verdict
+  are only tested.
 - **Saving** changes only the file that you named, and only if that's missing or is a report. What's
   written is every run that was read from it, and then the new one. Replacing the file safely is
   left to the standard library, and is only tested here.
@@ -85,9 +109,12 @@ These are proved of the tool around them. Each says where its proof stops.
 ## What's only tested
 Besides what's named above:
 - That a save keeps the earlier runs with two runs at once, a kill or a power cut.
+- That a path with no folder to save in is refused before the check.
 - That the walk's time grows with the distance from 1970.
 - Reading the command line, the exit code 2, and the wording and layout of all that's printed.
 - That the check, the timing and the printing don't crash. Their indexes and sums are checked as the
   tool runs, and one that failed would stop it with 101.
 
 `slow/all_batches.sh` runs the built tool's check on every year that can be packed.
+`slow/one_at_a_time.sh` reads its machine code, to check that the compiler hasn't put the single dates
+side by side in vectors. Run it after changing those loops, the methods or the compiler.

@@ -1,5 +1,5 @@
 #!/bin/sh
-# Checks every year that's converted in batches, and 400 on each side. That takes about a second in
+# Checks every year that's converted in batches, and 400 on each side. That takes a few seconds in
 # an optimized build of $PROGRAM, but about a minute in the one that `stet test` makes.
 set -eu
 
