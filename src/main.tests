@@ -8,7 +8,8 @@ import server/scenarios {
 import ./asking { Ask }
 import ./faults { FaultyMethods, wrong_count, wrong_date }
 import ./methods { Method }
-import ./samples { Mode, Range, samples_of }
+import ./packed { batch_of }
+import ./samples { Direction, Mode, Output, Range, Sample, samples_of }
 
 fn with_tool(scene: fn()) { scenarios.run(main, autostart: false, scene) }
 
@@ -199,12 +200,41 @@ test "two runs at once are both saved" with scenarios {
   with_tool(() => check_concurrent(quick_run, quick_run))
 }
 
+// These copy a sample's answers from it, which is far quicker in a test.
+type QuickMethods {}
+
+QuickMethods is Ask {
+  forward one_date, whole_year
+
+  fn whole_sample(
+    self,
+    _: Method,
+    sample: Sample,
+    direction: Direction,
+    mode: Mode,
+    take _: Output,
+  ) -> Output {
+    match (mode, direction) {
+      (:in_batches, :to_days) => Output {
+        batches: sample.count_batches.map(batch => batch_of(k => i32(batch[k]))),
+      }
+      (:in_batches, :to_date) => Output {
+        batches: sample.date_batches.map(batch => batch_of(k => i32(batch[k]))),
+      }
+      (:singly, :to_days) => Output { counts: sample.counts.map(count => Int(count)) }
+      (:singly, :to_date) => Output { dates: sample.dates }
+    }
+  }
+}
+
 test "whatever fails, a run is saved whole or not at all" with scenarios {
   set_time_limit(120s)  // It runs the whole command for each fault.
-  with_tool(() => {
-    write_file("a.json", `{"runs":[` + earlier_run + "]}")
-    check_all_or_nothing(quick_run)
-  })
+  with Ask = QuickMethods {} {
+    with_tool(() => {
+      write_file("a.json", `{"runs":[` + earlier_run + "]}")
+      check_all_or_nothing(quick_run)
+    })
+  }
 }
 
 test "compare sets the later build against the earlier one" with scenarios {
