@@ -1,6 +1,5 @@
 // These tests run the real main on a simulated machine.
 import json { Json }
-import sim
 import extra/timing
 import server/scenarios {
   CommandResult, check_all_or_nothing, check_concurrent, read_file, run_command, write_file,
@@ -142,14 +141,18 @@ test "a wrong answer on the walk's long way to a timed date stops the run" with 
   }
 }
 
-test "no time is printed or saved after a wrong answer for any date that's timed" (position: u16)
-    with scenarios {
-  set_time_limit(120s)  // It runs the whole command for each method, mode and direction.
-  (range, method, mode) = (sim.one_of(Range.all), each(Method.all), each(Mode.all))
+test "no time is printed or saved after a wrong answer for any date that's timed" (
+  range: Range,
+  method: Method,
+  mode: Mode,
+  is_count_wrong: Bool,
+  position: u16,
+) with scenarios {
+  set_time_limit(120s)  // It runs the whole command for each draw.
   samples = samples_of(range)
   sample = samples.first_where(one => one.methods.has(method)) else panic("it's timed")
   day = sample.counts[position % sample.counts.size]
-  fault = each(wrong_count(method, day), wrong_date(method, day, day + 1))
+  fault = if is_count_wrong { wrong_count(method, day) } else { wrong_date(method, day, day + 1) }
   with Ask = FaultyMethods { faults: [fault], modes: [mode] } {
     with_tool(() => {
       // No year that far off is timed, so checking it can't find the fault.

@@ -11,6 +11,14 @@ fn mismatch_in(samples: [Sample], faults: [Fault], mode: Mode) -> Mismatch {
 
 test "right answers pass" { expect check(Range.all.flat_map(samples_of)) succeeds }
 
+test "a wrong count or date is caught, in every range, from every method and in both modes" {
+  (samples, method) = (samples_of(each(Range.all)), each(Method.all))
+  sample = samples.first_where(one => one.methods.has(method)) else panic("it's timed")
+  day = sample.counts[sample.counts.size / 3]
+  fault = each(wrong_count(method, day), wrong_date(method, day, day + 1))
+  expect mismatch_in(samples, [fault], each(Mode.all)) == fault.mismatch()
+}
+
 test "a wrong answer is caught at either end of a sample, and a date that doesn't exist is too" {
   samples = samples_of(:small)
   day = samples[0].counts[each(0, samples[0].counts.size - 1)]
