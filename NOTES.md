@@ -1,6 +1,13 @@
 # Notes
 
 ## Open questions
+- **May `verify`'s memory grow when right answers, in date order, leave gaps in the given years?** It
+  does, by 16 bytes a gap. Answers may come in any order, so a later one could fill any gap, and each
+  has to be remembered until the input ends. Gaps outside the given years, or with none given, are free.
+- **Does `verify` accept what `convert` prints for an empty input?** No. That's no answers, which the
+  ticket says to refuse. Every line that `convert` does print is accepted.
+- **May an answer have spaces beside its comma?** No. "One comma or spaces or tabs" is read as one or
+  the other, so `2024-02-29, 19782` is unreadable.
 - **How far may a range reach?** SPEC.md says "far before year zero", and a day count has to fit in
   some type. A year is a signed 32-bit number, from -2,147,483,648 to 2,147,483,647. The walk
   passes every year on the way to either end.
@@ -28,6 +35,8 @@
 10. A time in batches is never shown, saved or compared as a time for one date at a time, nor the
     other way round.
 11. No time is printed or saved for a conversion that gave a wrong answer on the dates that are timed.
+12. `verify` exits with 0 only if every answer was right, and every date in the given years had one.
+13. Whatever `convert` prints, `verify` accepts as right, with the same day zero.
 
 ## Other rules
 - While checking the given years, the walk sets out from the start of each date's year, which it
@@ -51,3 +60,10 @@
   empty file, a pipe or a link to nothing. So is a path that ends in `/`, or whose folder is missing
   or is really a file. No folder is made. If the save fails all the same, the times are still printed.
 - `compare` exits with 0 even if the later build is slower.
+- A line of input may be of any length, and a year may have any number of leading zeros. A count's
+  leading zeros are among its 18 digits. A byte-order mark makes its line unreadable.
+- In `verify`, a count that's beyond every year is just a wrong answer. A date that doesn't exist
+  counts as an answer, but not as one for any real date. If its year is beyond the limits, it stops
+  the command.
+- A date with a wrong answer isn't missing. One with several different wrong answers is in a stretch
+  for each.
