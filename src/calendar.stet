@@ -29,10 +29,13 @@ pub fn Date.new(year: Year, month: Month, day: Day) -> Date {
 }
 
 pub Date is Shown {
-  fn text(self) -> Text {
-    sign = if @year < 0 { "-" } else { "" }
-    "{sign}{@year.abs().zero_pad(4)}-{@month.zero_pad(2)}-{@day.zero_pad(2)}"
-  }
+  fn text(self) -> Text { date_text(@year, @month, @day) }
+}
+
+// The date needn't exist.
+pub fn date_text(year: Year, month: Int, day: Int) -> Text {
+  sign = if year < 0 { "-" } else { "" }
+  "{sign}{year.abs().zero_pad(4)}-{month.zero_pad(2)}-{day.zero_pad(2)}"
 }
 
 pub fn is_leap(year: Int) -> Bool { year % 4 == 0 and (year % 100 != 0 or year % 400 == 0) }

@@ -1,0 +1,64 @@
+// How dates and counts are written in the lines that `convert` and `verify` read.
+import ./calendar { Date, Day, Month, Year, date_text, days_in_month }
+
+const min_year_digits = 4
+pub const max_count_digits = 18
+
+type TwoDigits = Int where 0 <= it <= 99
+pub type Count = Int where -999_999_999_999_999_999 <= it <= 999_999_999_999_999_999
+
+// A date as someone wrote it, which may not exist.
+pub data WrittenDate { year: Year, month: TwoDigits, day: TwoDigits }
+
+pub WrittenDate is Shown {
+  fn text(self) -> Text { date_text(@year, @month, @day) }
+}
+
+pub fn WrittenDate.of(date: Date) -> WrittenDate {
+  WrittenDate { year: date.year, month: date.month, day: date.day }
+}
+
+// Returns none if there's no such date.
+pub fn WrittenDate.real(self) -> Date? {
+  month = try Month.of(@month)
+  day = try Day.of(@day)
+  if day <= days_in_month(@year, month) { Date(@year, month, day) } else { none }
+}
+
+// Why a line stops the command.
+pub table Problem | message: Str {
+  unreadable      | "it can't be read"
+  beyond_limits   | "the year has to be from -2147483648 to 2147483647"
+  no_such_date    | "no such date"
+}
+
+// How many digits follow the optional sign. It's 0 if anything else does.
+fn digit_count(text: [u8]) -> Int {
+  digits = if text.first() is some('+' | '-') { text[1..] } else { text }
+  if digits.all(byte => byte.is_digit()) { digits.size } else { 0 }
+}
+
+pub fn parse_count(text: [u8]) -> Count? {
+  if digit_count(text) > max_count_digits { return none }
+  Count.of(try text.to_int())
+}
+
+fn parse_two_digits(text: [u8]) -> TwoDigits? { TwoDigits.of(try text.parse_digits(10)) }
+
+pub fn parse_date(text: [u8]) -> WrittenDate fails Problem {
+  year_size = text.size - "-MM-DD".size
+  if year_size < 0 or text[year_size] != '-' or text[year_size + 3] != '-' {
+    fail Problem.unreadable
+  }
+
+  month = parse_two_digits(text[year_size + 1..year_size + 3]) else fail Problem.unreadable
+  day = parse_two_digits(text[year_size + 4..]) else fail Problem.unreadable
+  if digit_count(text[..year_size]) < min_year_digits { fail Problem.unreadable }
+  number = text[..year_size].to_int() else fail Problem.beyond_limits
+  year = Year.of(number) else fail Problem.beyond_limits
+  WrittenDate { year, month, day }
+}
+
+pub fn parse_real_date(text: [u8]) -> Date fails Problem {
+  parse_date(text).real() else fail Problem.no_such_date
+}

@@ -1,0 +1,48 @@
+import ./calendar { DayCount, max_year, min_year }
+import ./eras
+
+test "a date has an optional sign, and a year of four or more digits" {
+  expect parse_real_date("2024-02-29") == Date(2024, 2, 29)
+  expect parse_real_date("-0044-03-15") == Date(-44, 3, 15)
+  expect parse_real_date("+010000-01-01") == Date(10_000, 1, 1)
+  expect parse_real_date("-0000-02-29") == Date(0, 2, 29)
+  expect parse_real_date("0".repeat(40) + "1-01-01") == Date(1, 1, 1)
+  expect parse_real_date("-2147483648-01-01") == Date(min_year, 1, 1)
+  expect parse_real_date("2147483647-12-31") == Date(max_year, 12, 31)
+}
+
+test "anything else isn't a date" {
+  expect parse_date(
+    each("", "-01-01", "999-01-01", "-044-03-15", "+-2024-01-01", "2_024-01-01")
+  ) fails :unreadable
+  expect parse_date(
+    each("2024-1-01", "2024-01-1", "2024-01-001", "2024-+1-01", "2024-01--1")
+  ) fails :unreadable
+  expect parse_date(
+    each("2024/01-01", "2024-01/01", "2024 -01-01", "2024-01-01T", "20240101")
+  ) fails :unreadable
+}
+
+test "a year beyond the limits is refused, even in a date that doesn't exist" {
+  year = each("2147483648", "-2147483649", "18446744073709553640")
+  expect parse_date(year + each("-01-01", "-13-00")) fails :beyond_limits
+}
+
+test "a date that doesn't exist can be read and printed" {
+  text = each("1900-02-29", "-0100-02-29", "2024-04-31", "2024-13-01", "2024-00-01", "2024-01-00")
+  expect "{parse_date(text)}" == text
+  expect parse_real_date(text) fails :no_such_date
+}
+
+test "a count has an optional sign, and up to 18 digits" {
+  expect parse_count(each("0", "+0", "-0", "0".repeat(18)[..])) == 0
+  expect parse_count("+" + "9".repeat(18)) == 999_999_999_999_999_999
+  expect parse_count("-" + "9".repeat(18)) == -999_999_999_999_999_999
+  expect parse_count(each("", "+", "-") + "0".repeat(19)) is none
+  expect parse_count(each("", "+", "-", "--1", "1.0", "1,000", "1_000", "1e3", "0x1", "1 1"))
+    is none
+}
+
+test "every date that's printed reads back" (day: DayCount) {
+  expect parse_real_date("{eras.to_date(day)}") == eras.to_date(day)
+}
