@@ -1,12 +1,16 @@
 // The datebench command. It exits with 1 if a method gives a wrong answer, and with 2 for a wrong
-// command line or a report that can't be read or saved.
+// command line, a bad line of input, or a report that can't be read or saved.
 import cli
 import file_details
 import io
 import system
 import ./bench
-import ./calendar { Year }
+import ./calendar { DayCount, Year }
 import ./check { Years }
+import ./convert
+import ./eras
+import ./input
+import ./notation
 import ./reports
 import ./results
 import ./sample_check
@@ -17,6 +21,7 @@ type Command =
   | check(first: Year, last: Year)  // convert every date in these years with every method
   | run(first: Year, last: Year, Run)  // check these years, time the methods, and save the times
   | compare(earlier: cli.File, later: cli.File)  // compare two builds' reports
+  | convert(Counting)  // read dates or day counts from standard input, and print both
 
 data Run {
   save: cli.File,             // the report to add this run to. Keep one for each build
@@ -24,10 +29,15 @@ data Run {
   time: TimePerCase = 500ms,  // how long to time each method, in each row of both tables
 }
 
+data Counting {
+  day_zero: Text = "1970-01-01",  // the date that is day 0
+}
+
 type TimePerCase = Duration where it > 0s, "has to be more than 0s"
 
 Command is cli.Cli
 Run is cli.Cli { only as "--only" }
+Counting is cli.Cli { day_zero as "--day-zero DATE" }
 
 fn years_between(first: Year, last: Year) -> Years {
   if first > last {
@@ -35,6 +45,14 @@ fn years_between(first: Year, last: Year) -> Years {
   }
 
   Years { first, last }
+}
+
+fn Counting.zero(self) -> DayCount {
+  date = notation.parse_real_date(@day_zero) catch _ {
+    fail cli.invalid("datebench", "--day-zero has to be a real date within the limits")
+  }
+
+  eras.to_days(date)
 }
 
 // Checks every date in these years, and then the samples that are about to be timed.
@@ -92,6 +110,7 @@ fn perform(command: Command) {
     :check(first, last) => check_all(years_between(first, last), [])
     :run(first, last, options) => run(years_between(first, last), options)
     :compare(earlier, later) => compare(earlier.path(), later.path())
+    :convert(counting) => convert.convert(counting.zero())
   }
 }
 
@@ -122,6 +141,7 @@ fn main() -> u8 {
     return match failure {
       cli.Error(e) => cli.report(e)
       check.Mismatch(mismatch) => report_error(1, "{mismatch}")
+      input.BadLine(e) => report_error(2, "{e}")
       reports.NotAReport(e) => report_error(2, "{e}")
       io.Error(e) => report_error(2, e.unquoted())
     }

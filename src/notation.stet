@@ -1,6 +1,8 @@
 // How dates and counts are written in the lines that `convert` and `verify` read.
 import ./calendar { Date, Day, Month, Year, date_text, days_in_month }
 
+pub const blanks = ascii_set(" \t")
+
 const min_year_digits = 4
 pub const max_count_digits = 18
 
