@@ -1,5 +1,5 @@
-// The datebench command. It exits with 1 if a method gives a wrong answer, and with 2 for a wrong
-// command line, a bad line of input, or a report that can't be read or saved.
+// The datebench command. It exits with 1 if a method gives a wrong answer or `verify` has findings,
+// and with 2 for a wrong command line, bad input, or a report that can't be read or saved.
 import cli
 import file_details
 import io
@@ -15,6 +15,7 @@ import ./reports
 import ./results
 import ./sample_check
 import ./samples { Mode, Range, Sample, samples_of }
+import ./verify
 
 // Checks and times three ways to convert Gregorian dates to day counts and back.
 type Command =
@@ -22,6 +23,8 @@ type Command =
   | run(first: Year, last: Year, Run)  // check these years, time the methods, and save the times
   | compare(earlier: cli.File, later: cli.File)  // compare two builds' reports
   | convert(Counting)  // read dates or day counts from standard input, and print both
+  // judge the dates and day counts that your own code gives, from standard input
+  | verify(Counting)
 
 data Run {
   save: cli.File,             // the report to add this run to. Keep one for each build
@@ -111,6 +114,7 @@ fn perform(command: Command) {
     :run(first, last, options) => run(years_between(first, last), options)
     :compare(earlier, later) => compare(earlier.path(), later.path())
     :convert(counting) => convert.convert(counting.zero())
+    :verify(counting) => verify.verify(counting.zero())
   }
 }
 
@@ -119,8 +123,9 @@ fn report_error(exit_code: u8, message: Str) -> u8 {
 }
 
 fn main() -> u8 {
-  // It exits with 1 after a wrong answer, and at no other time.
-  claim (result == 1) == (check.check failed _ or sample_check.check failed _)
+  // It exits with 1 after a wrong answer or a finding, and at no other time.
+  claim (result == 1)
+    == (check.check failed _ or sample_check.check failed _ or verify.verify failed verify.Rejected)
 
   // It exits with 0 only after doing all that the command line asked, which may be to print help.
   claim result != 0
@@ -142,6 +147,8 @@ fn main() -> u8 {
       cli.Error(e) => cli.report(e)
       check.Mismatch(mismatch) => report_error(1, "{mismatch}")
       input.BadLine(e) => report_error(2, "{e}")
+      verify.NoAnswers(_) => report_error(2, "there are no answers on standard input")
+      verify.Rejected(_) => 1
       reports.NotAReport(e) => report_error(2, "{e}")
       io.Error(e) => report_error(2, e.unquoted())
     }

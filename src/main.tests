@@ -5,6 +5,8 @@ import server/scenarios {
   CommandResult, check_all_or_nothing, check_concurrent, read_file, run_command, write_file,
 }
 import ./asking { Ask }
+import ./calendar { Date }
+import ./eras
 import ./faults { FaultyMethods, wrong_count, wrong_date }
 import ./methods { Method }
 import ./packed { batch_of }
@@ -393,5 +395,73 @@ test "a day zero that isn't a real date within the limits is refused" with scena
     date = each("1900-02-29", "2024-13-01", "2147483648-01-01", "970-01-01", "0", "''")
     result = run_command("convert --day-zero {date}", input: "0\n")
     expect result.exit_code == 2 and result.stdout == "" and result.stderr.contains("--day-zero")
+  })
+}
+
+test "verify accepts right answers in any order, and counts each" with scenarios {
+  with_tool(() => {
+    lines = "2024-02-29,19782\r\n\n -0044-03-15\t-735525 \n2024-02-29  +19782"
+    expect run_command("verify", input: lines)
+      == CommandResult { stdout: "Answers: 3. Wrong: 0.\n" }
+  })
+}
+
+test "a right answer never cancels a wrong one" with scenarios {
+  with_tool(() => {
+    lines = each("1970-01-01 0\n1970-01-01 1", "1970-01-01 1\n1970-01-01 0")
+    expect run_command("verify", input: lines)
+      == CommandResult { exit_code: 1, stdout: "1970-01-01: 1 too high\nAnswers: 2. Wrong: 1.\n" }
+  })
+}
+
+test "a count that's beyond every year is just a wrong answer" with scenarios {
+  with_tool(() => {
+    lines = "2147483647-12-31 -999999999999999999"
+    expect run_command("verify --day-zero -2147483648-01-01", input: lines) == CommandResult {
+      exit_code: 1,
+      stdout: "2147483647-12-31: 1,000,001,568,704,592,608 too low\nAnswers: 1. Wrong: 1.\n",
+    }
+  })
+}
+
+test "verify shows the earliest 20 findings" with scenarios {
+  with_tool(() => {
+    counts = [
+      -718738, -719103, -719468, -719833, -720198, -720563, -720928, -721294, -721659, -722024,
+      -722389, -722755, -723120, -723485, -723850, -724216, -724581, -724946, -725311, -725677,
+      -726042, -726407, -726772, -727138, -727503, -727868,
+    ]
+    lines = List.filled_by(counts.size, i => "{Date(2 - i, 3, 1)} {counts[i]}\n")
+    shown = List.filled_by(20, i => "{Date(i - 23, 3, 1)}: 1 too high\n")
+    expect run_command("verify", input: lines.join("")) == CommandResult {
+      exit_code: 1,
+      stdout: shown.join("") + "And 3 more.\nAnswers: 26. Wrong: 23.\n",
+    }
+  })
+}
+
+test "verify prints nothing if a line is bad, or if there are no answers" with scenarios {
+  with_tool(() => {
+    (lines, message) = each(
+      ("1970-01-01 5\n\n1970-01-02\n", "line 3: it can't be read"),
+      (
+        "1970-01-01 5\n2147483648-01-01 0",
+        "line 2: the year has to be from -2147483648 to 2147483647",
+      ),
+      ("\n \n", "there are no answers on standard input"),
+      ("", "there are no answers on standard input"),
+    )
+
+    expect run_command("verify", input: lines)
+      == CommandResult { exit_code: 2, stderr: "datebench: {message}\n" }
+  })
+}
+
+test "verify accepts what convert prints" (zero: DayCount, day: DayCount) with scenarios {
+  with_tool(() => {
+    option = "--day-zero {eras.to_date(zero)}"
+    converted = run_command("convert {option}", input: "{day - zero}\n{eras.to_date(day)}\n")
+    expect run_command("verify {option}", input: converted.stdout)
+      == CommandResult { stdout: "Answers: 2. Wrong: 0.\n" }
   })
 }

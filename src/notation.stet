@@ -2,6 +2,7 @@
 import ./calendar { Date, Day, Month, Year, date_text, days_in_month }
 
 pub const blanks = ascii_set(" \t")
+const separators = ascii_set(", \t")
 
 const min_year_digits = 4
 pub const max_count_digits = 18
@@ -63,4 +64,14 @@ pub fn parse_date(text: [u8]) -> WrittenDate fails Problem {
 
 pub fn parse_real_date(text: [u8]) -> Date fails Problem {
   parse_date(text).real() else fail Problem.no_such_date
+}
+
+pub data Answer { date: WrittenDate, count: Count }
+
+// The date and the count are separated by one comma, or else by blanks.
+pub fn parse_answer(line: [u8]) -> Answer fails Problem {
+  date_end = line.find_in(separators) else fail Problem.unreadable
+  count_start = if line[date_end] == ',' { date_end + 1 } else { line.skip(date_end, blanks) }
+  count = parse_count(line[count_start..]) else fail Problem.unreadable
+  Answer { date: parse_date(line[..date_end]), count }
 }

@@ -1,0 +1,38 @@
+// Gathers wrong answers, which may come in any order, into findings.
+import ./calendar { DayCount }
+import ./findings { Findings }
+import ./notation { WrittenDate }
+import ./spans { Span }
+
+// Days that all have an answer that's off by this error.
+data Stretch { error: Int, span: Span }
+
+fn Stretch.absorb(edit self, other: Stretch) -> Bool {
+  @error == other.error and @span.absorb(other.span)
+}
+
+pub type Mistakes { stretches: List<Stretch> = [], unreal_dates: Set<WrittenDate> = Set() }
+
+pub fn Mistakes.new() -> Mistakes { Mistakes {} }
+
+pub fn Mistakes.add_wrong_count(edit self, day: DayCount, error: Int) {
+  stretch = Stretch { error, span: Span.of(day) }
+  if edit @stretches.last() is some(latest) and latest.absorb(stretch) { return }
+  @stretches.push(stretch)
+}
+
+pub fn Mistakes.add_unreal_date(edit self, date: WrittenDate) { _ = @unreal_dates.add(date) }
+
+pub fn Mistakes.report(take self, edit findings: Findings) {
+  for date in @unreal_dates { findings.add(:no_such_date(date)) }
+
+  @stretches.sort_by(stretch => (stretch.error, stretch.span.first))
+  var longest = copy @stretches.first() else return
+  for next in @stretches[1..] {
+    if longest.absorb(next) { continue }
+    findings.add(:wrong(longest.span, longest.error))
+    longest = copy next
+  }
+
+  findings.add(:wrong(longest.span, longest.error))
+}
