@@ -8,6 +8,7 @@ const max_shown = 20
 pub type Finding =
   | wrong(Span, error: Int)  // The error is the answer less the right count.
   | no_such_date(WrittenDate)
+  | missing(Span)
 
 fn span_text(span: Span) -> Text {
   (first, last) = (eras.to_date(span.first), eras.to_date(span.last))
@@ -20,6 +21,7 @@ fn Finding.text(self) -> Text {
       "{span_text(span)}: {error.abs().with_commas()} too {if error > 0 { "high" } else { "low" }}"
     }
     :no_such_date(date) => "{date}: no such date"
+    :missing(span) => "{span_text(span)}: missing"
   }
 }
 
@@ -28,6 +30,7 @@ fn Finding.order(self) -> (Int, Int, Int, Int) {
   (date, tie_breaker) = match self {
     :wrong(span, error) => (WrittenDate.of(eras.to_date(span.first)), error)
     :no_such_date(date) => (date, 0)
+    :missing(span) => (WrittenDate.of(eras.to_date(span.first)), 0)
   }
 
   (date.year, date.month, date.day, tie_breaker)

@@ -24,7 +24,7 @@ type Command =
   | compare(earlier: cli.File, later: cli.File)  // compare two builds' reports
   | convert(Counting)  // read dates or day counts from standard input, and print both
   // judge the dates and day counts that your own code gives, from standard input
-  | verify(Counting)
+  | verify(first: Year?, last: Year?, Counting)  // judge your code's answers, from standard input
 
 data Run {
   save: cli.File,             // the report to add this run to. Keep one for each build
@@ -48,6 +48,14 @@ fn years_between(first: Year, last: Year) -> Years {
   }
 
   Years { first, last }
+}
+
+fn optional_years(first: Year?, last: Year?) -> Years? {
+  match (first, last) {
+    (some(from), some(to)) => years_between(from, to)
+    (none, none) => none
+    else => fail cli.invalid("datebench", "give both the first year and the last, or neither")
+  }
 }
 
 fn Counting.zero(self) -> DayCount {
@@ -114,7 +122,7 @@ fn perform(command: Command) {
     :run(first, last, options) => run(years_between(first, last), options)
     :compare(earlier, later) => compare(earlier.path(), later.path())
     :convert(counting) => convert.convert(counting.zero())
-    :verify(counting) => verify.verify(counting.zero())
+    :verify(first, last, counting) => verify.verify(optional_years(first, last), counting.zero())
   }
 }
 

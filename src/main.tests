@@ -452,7 +452,7 @@ test "verify prints nothing if a line is bad, or if there are no answers" with s
       ("", "there are no answers on standard input"),
     )
 
-    expect run_command("verify", input: lines)
+    expect run_command(each("verify", "verify 2024 2024"), input: lines)
       == CommandResult { exit_code: 2, stderr: "datebench: {message}\n" }
   })
 }
@@ -463,5 +463,85 @@ test "verify accepts what convert prints" (zero: DayCount, day: DayCount) with s
     converted = run_command("convert {option}", input: "{day - zero}\n{eras.to_date(day)}\n")
     expect run_command("verify {option}", input: converted.stdout)
       == CommandResult { stdout: "Answers: 2. Wrong: 0.\n" }
+  })
+}
+
+// A line for each date of a year whose February has 29 days, counting on from first_count.
+fn leap_year_answers(year: Int, separator: Str, first_count: Int) -> List<Text> {
+  var lines = List<Text>()
+  for i, length in [31, 29, 31, 30, 31, 30, 31, 31, 30, 31, 30, 31] {
+    for day in 1..=length {
+      date = "{year}-{(i + 1).zero_pad(2)}-{day.zero_pad(2)}"
+      lines.push("{date}{separator}{first_count + lines.size}")
+    }
+  }
+
+  lines
+}
+
+test "verify accepts a whole year backward, with a repeat and a date outside it" with scenarios {
+  with_tool(() => {
+    lines = leap_year_answers(2000, ",", 730_120).reversed().join("\r\n")
+      + "\r\n2000-02-29\t730179\n0001-01-01  1\n"
+    expect run_command("verify 2000 2000 --day-zero 0000-12-31", input: lines)
+      == CommandResult { stdout: "Answers: 368. Wrong: 0. Missing dates: 0.\n" }
+  })
+}
+
+test "verify shows where code that takes 1900 for a leap year goes wrong" with scenarios {
+  with_tool(() => {
+    lines = leap_year_answers(1900, " ", 0).join("\n") + "\n"
+    expect run_command("verify 1900 1900 --day-zero 1900-01-01", input: lines) == CommandResult {
+      exit_code: 1,
+      stdout: """
+        1900-02-29: no such date
+        1900-03-01 to 1900-12-31: 1 too high
+        Answers: 366. Wrong: 307. Missing dates: 0.
+
+        """,
+    }
+  })
+}
+
+test "one missing date is enough for verify to fail" with scenarios {
+  with_tool(() => {
+    (position, date) = each((0, "2000-01-01"), (59, "2000-02-29"), (365, "2000-12-31"))
+    var lines = leap_year_answers(2000, " ", 10_957)
+    lines[position] = each("1999-12-31 10956", "2001-01-01 11323", "2000-01-02 10958")
+    expect run_command("verify 2000 2000", input: lines.join("\n")) == CommandResult {
+      exit_code: 1,
+      stdout: "{date}: missing\nAnswers: 366. Wrong: 0. Missing dates: 1.\n",
+    }
+  })
+}
+
+test "verify sorts every kind of finding, across all the years that there are" with scenarios {
+  with_tool(() => {
+    lines = "1970-01-03 2\n1970-01-02 4\n1970-01-01 0\n1970-01-01 3\n1970-01-01 -1000\n"
+      + "1970-01-02 4\n1970-01-05 7\n1970-13-01 365\n1970-01-00 -1\n1970-13-01 0\n1970-01-03 5\n"
+      + "2147483647-12-31 784351576776\n"
+    expect run_command("verify -2147483648 2147483647", input: lines) == CommandResult {
+      exit_code: 1,
+      stdout: """
+        -2147483648-01-01 to 1969-12-31: missing
+        1970-01-00: no such date
+        1970-01-01: 1,000 too low
+        1970-01-01 to 1970-01-03: 3 too high
+        1970-01-04: missing
+        1970-01-05: 3 too high
+        1970-01-06 to 2147483647-12-30: missing
+        1970-13-01: no such date
+        Answers: 12. Wrong: 9. Missing dates: 1,568,704,592,605.
+
+        """,
+    }
+  })
+}
+
+test "verify refuses years or a day zero that make no sense" with scenarios {
+  with_tool(() => {
+    options = each("1970", "1971 1970", "0 2147483648", "1 2 3", "--day-zero 1900-02-29")
+    result = run_command("verify {options}", input: "1970-01-01 0\n")
+    expect result.exit_code == 2 and result.stdout == ""
   })
 }

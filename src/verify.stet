@@ -1,5 +1,7 @@
 // The verify command, which judges the answers of someone else's code.
 import ./calendar { DayCount }
+import ./check { Years }
+import ./coverage { Coverage }
 import ./eras
 import ./findings { Findings }
 import ./input
@@ -11,10 +13,15 @@ pub data NoAnswers {}
 // There were findings, and they've been printed.
 pub data Rejected {}
 
-// `zero` is the day that's counted as 0.
-type Verifier { zero: DayCount, answers: Int = 0, wrong: Int = 0, mistakes: Mistakes = Mistakes() }
+type Verifier {
+  zero: DayCount,       // The day that's counted as 0.
+  coverage: Coverage?,  // None if no years were given.
+  mistakes: Mistakes = Mistakes(),
+  answers: Int = 0,
+  wrong: Int = 0,
+}
 
-data Verdict { findings: Findings, answers: Int, wrong: Int }
+data Verdict { findings: Findings, answers: Int, wrong: Int, missing: Int? }
 
 fn Verifier.judge(edit self, answer: Answer) {
   @answers += 1
@@ -25,6 +32,7 @@ fn Verifier.judge(edit self, answer: Answer) {
   }
 
   day = eras.to_days(date)
+  if edit @coverage is some(coverage) { coverage.add(day) }
   error = answer.count - (day - @zero)
   if error != 0 {
     @wrong += 1
@@ -35,15 +43,23 @@ fn Verifier.judge(edit self, answer: Answer) {
 fn Verifier.verdict(take self) -> Verdict {
   var findings = Findings()
   (take @mistakes).report(edit findings)
-  Verdict { findings, answers: @answers, wrong: @wrong }
+  missing: Int? = if take @coverage is some(coverage) {
+    coverage.report(edit findings)
+  } else {
+    none
+  }
+
+  Verdict { findings, answers: @answers, wrong: @wrong, missing }
 }
 
 fn Verdict.summary(self) -> Text {
-  "Answers: {@answers.with_commas()}. Wrong: {@wrong.with_commas()}."
+  totals = "Answers: {@answers.with_commas()}. Wrong: {@wrong.with_commas()}."
+  missing = @missing else return totals
+  "{totals} Missing dates: {missing.with_commas()}."
 }
 
-pub fn verify(zero: DayCount) {
-  var verifier = Verifier { zero }
+pub fn verify(years: Years?, zero: DayCount) {
+  var verifier = Verifier { zero, coverage: years.map(given => Coverage(given)) }
   input.each_line(line => verifier.judge(parse_answer(line)))
   if verifier.answers == 0 { fail NoAnswers {} }
 
