@@ -11,6 +11,7 @@ import ./faults { FaultyMethods, wrong_count, wrong_date }
 import ./methods { Method }
 import ./packed { batch_of }
 import ./samples { Direction, Mode, Output, Range, Sample, samples_of }
+import ./verify_model { Reply, max_error, slots }
 
 fn with_tool(scene: fn()) { scenarios.run(main, autostart: false, scene) }
 
@@ -543,5 +544,42 @@ test "verify refuses years or a day zero that make no sense" with scenarios {
     options = each("1970", "1971 1970", "0 2147483648", "1 2 3", "--day-zero 1900-02-29")
     result = run_command("verify {options}", input: "1970-01-01 0\n")
     expect result.exit_code == 2 and result.stdout == ""
+  })
+}
+
+type Error = Int where -max_error <= it <= max_error
+type Step = Int where -3 <= it <= 3
+type ModelYear = Int where -1 <= it <= 1
+
+// Answers for a series of dates, which are all off by the same amount.
+data Series { start: u16, length: u8, step: Step, error: Error, has_unreal_dates: Bool }
+
+test "verify agrees with a slow model" (
+  first: Series,
+  others: List<Series>,
+  years: (ModelYear, ModelYear)?,
+  starts_right: Bool,
+) with scenarios {
+  var replies = List<Reply>()
+  for slot in 0..slots.size {
+    if starts_right and slots[slot].count is not none { replies.push(Reply { slot, error: 0 }) }
+  }
+
+  for series in [first] + others {
+    for i in 0..=Int(series.length) {
+      slot = (series.start + i * series.step).floor_mod(slots.size)
+      if series.has_unreal_dates or slots[slot].count is not none or replies.is_empty() {
+        replies.push(Reply { slot, error: series.error })
+      }
+    }
+  }
+
+  given: (Int, Int)? = years.map(((a, b)) => (Int(min(a, b)), Int(max(a, b))))
+  operands = if given is some((from, to)) { "{from} {to}" } else { "" }
+  lines = replies.map(reply => reply.line()).join("")
+  (exit_code, stdout) = verify_model.verdict(replies, given)
+  with_tool(() => {
+    expect run_command("verify {operands} --day-zero 0000-01-01", input: lines)
+      == CommandResult { exit_code, stdout }
   })
 }

@@ -1,0 +1,92 @@
+// A slow, plain `verify`, written from the ticket's words. It shares no code with the real one.
+// Its world is the years -1 to 1, and day zero is 0000-01-01.
+
+// A date that may not exist. A real one has its right count.
+pub data Slot { text: Text, year: Int, count: Int? }
+
+// Every date from month 00 to 13 and day 00 to 32, in the order that findings go in.
+pub const slots = all_slots()
+
+fn all_slots() -> List<Slot> {
+  var all = List<Slot>(), next_count = -365
+  for (year, year_text) in [(-1, "-0001"), (0, "0000"), (1, "0001")] {
+    february = if year == 0 { 29 } else { 28 }
+    for month, length in [0, 31, february, 31, 30, 31, 30, 31, 31, 30, 31, 30, 31, 0] {
+      for day in 0..=32 {
+        text = "{year_text}-{month.zero_pad(2)}-{day.zero_pad(2)}"
+        is_real = 1 <= day <= length
+        all.push(Slot { text, year, count: if is_real { next_count } else { none } })
+        if is_real { next_count += 1 }
+      }
+    }
+  }
+
+  all
+}
+
+pub const max_error = 2
+
+// An answer for a slot, which is off by this much.
+pub data Reply { slot: Int, error: Int }
+
+pub fn Reply.line(self) -> Text {
+  "{slots[@slot].text} {(slots[@slot].count else 0) + @error}\n"
+}
+
+// If a longest stretch of real dates that are all marked starts at this slot, returns its dates.
+fn stretch_from(start: Int, is_marked: fn(Int) -> Bool) -> Text? {
+  if not is_marked(start) { return none }
+  previous = slots[..start].find_last_where(slot => slot.count is not none)
+  if previous is some(at) and is_marked(at) { return none }
+
+  var end = start
+  for at in start..slots.size {
+    if slots[at].count is none { continue }
+    if not is_marked(at) { break }
+    end = at
+  }
+
+  if end == start { slots[start].text } else { "{slots[start].text} to {slots[end].text}" }
+}
+
+// Returns the exit code and the output, for at least one reply.
+pub fn verdict(replies: [Reply], years: (Int, Int)?) -> (Int, Text) {
+  var errors = List.filled(slots.size, List<Int>())
+  for reply in replies { errors[reply.slot].push(reply.error) }
+  is_missing = List.filled_by(slots.size, at => {
+    years is some((first, last))
+      and first <= slots[at].year <= last
+      and slots[at].count is not none
+      and errors[at].is_empty()
+  })
+
+  var lines = List<Text>()
+  for at, slot in slots {
+    if slot.count is none {
+      if not errors[at].is_empty() { lines.push("{slot.text}: no such date") }
+      continue
+    }
+
+    for error in -max_error..=max_error {
+      if error != 0 and stretch_from(at, other => errors[other].has(error)) is some(dates) {
+        lines.push("{dates}: {error.abs()} too {if error < 0 { "low" } else { "high" }}")
+      }
+    }
+
+    if stretch_from(at, other => is_missing[other]) is some(dates) {
+      lines.push("{dates}: missing")
+    }
+  }
+
+  found = lines.size
+  lines.truncate(20)
+  if found > 20 { lines.push("And {(found - 20).with_commas()} more.") }
+
+  wrong = replies.count(reply => reply.error != 0 or slots[reply.slot].count is none)
+  var totals = "Answers: {replies.size.with_commas()}. Wrong: {wrong.with_commas()}."
+  if years is not none {
+    totals += " Missing dates: {is_missing.count(missing => missing).with_commas()}."
+  }
+
+  (Int(found > 0), (lines + [totals]).join("\n") + "\n")
+}
