@@ -16,5 +16,9 @@ pub fn converted(line: [u8], zero: DayCount) -> Text fails Problem {
 }
 
 pub fn convert(zero: DayCount) {
-  input.each_line(line => Console.print(converted(line, zero)))
+  var lines = input.Lines()
+  while lines.next() is some(line) {
+    text = converted(line, zero) catch problem { fail lines.error(problem) }
+    Console.print(text)
+  }
 }

@@ -21,27 +21,49 @@ fn adds_nothing(byte: u8, line: [u8]) -> Bool {
   blanks.has(byte) and line.last() is some(previous) and blanks.has(previous)
 }
 
-fn end_line(line: [u8], number: Int, handle: fn([u8]) fails Problem) {
-  text = (line.strip_suffix("\r") else line).trim_chars(blanks)
-  if text.is_empty() { return }
-  handle(text) catch problem { fail BadLine { number, problem } }
+pub type Lines {
+  chunk: List<u8> = [],
+  position: Size = 0,
+  has_ended: Bool = false,
+  line: List<u8> = [],
+  number: Int = 0,
 }
 
-// Passes on each line that isn't blank, without the blanks around it.
-pub fn each_line(handle: fn([u8]) fails Problem) {
-  var line = List<u8>(), number = 1
-  while io.read_stdin_chunk() is some(chunk) {
-    for byte in chunk {
-      if byte == '\n' {
-        end_line(line, number, handle)
-        line.clear()
-        number += 1
-      } else if not adds_nothing(byte, line) {
-        if line.size == max_kept_bytes { fail BadLine { number, problem: :unreadable } }
-        line.push(byte)
-      }
-    }
+pub fn Lines.new() -> Lines { Lines {} }
+
+// Blames the latest line.
+pub fn Lines.error(self, problem: Problem) -> BadLine { BadLine { number: @number, problem } }
+
+inline fn Lines.next_byte(edit self) -> u8? {
+  while @position == @chunk.size {
+    @chunk = try io.read_stdin_chunk()
+    @position = 0
   }
 
-  end_line(line, number, handle)
+  @position += 1
+  @chunk[@position - 1]
+}
+
+fn Lines.read_line(edit self) {
+  @line.clear()
+  @number += 1
+  while @next_byte() is some(byte) {
+    if byte == '\n' { return }
+    if adds_nothing(byte, @line) { continue }
+    if @line.size == max_kept_bytes { fail @error(:unreadable) }
+    @line.push(byte)
+  }
+
+  @has_ended = true
+}
+
+// Returns the next line that isn't blank, without the blanks around it.
+pub fn Lines.next(edit self) -> List<u8>? {
+  while not @has_ended {
+    @read_line()
+    text = (@line.strip_suffix("\r") else @line).trim_chars(blanks)
+    if not text.is_empty() { return copy text }
+  }
+
+  none
 }

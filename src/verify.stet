@@ -60,7 +60,12 @@ fn Verdict.summary(self) -> Text {
 
 pub fn verify(years: Years?, zero: DayCount) {
   var verifier = Verifier { zero, coverage: years.map(given => Coverage(given)) }
-  input.each_line(line => verifier.judge(parse_answer(line)))
+  var lines = input.Lines()
+  while lines.next() is some(line) {
+    answer = parse_answer(line) catch problem { fail lines.error(problem) }
+    verifier.judge(answer)
+  }
+
   if verifier.answers == 0 { fail NoAnswers {} }
 
   verdict = verifier.verdict()
