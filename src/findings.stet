@@ -42,6 +42,8 @@ pub type Findings { shown: List<Finding> = [], pub readonly count: Int = 0 }
 pub fn Findings.new() -> Findings { Findings {} }
 
 pub fn Findings.add(edit self, finding: Finding) {
+  claim @count == old @count + 1
+
   @count += 1
   order = finding.order()
   if @shown.size == max_shown and order > @shown[max_shown - 1].order() { return }

@@ -8,6 +8,7 @@ import ./bench
 import ./calendar { DayCount, Year }
 import ./check { Years }
 import ./convert
+import ./counting { count_of }
 import ./eras
 import ./input
 import ./notation
@@ -59,6 +60,8 @@ fn optional_years(first: Year?, last: Year?) -> Years? {
 }
 
 fn Counting.zero(self) -> DayCount {
+  claim if succeeds { result == count_of(notation.parse_real_date(@day_zero)) }
+
   date = notation.parse_real_date(@day_zero) catch _ {
     fail cli.invalid("datebench", "--day-zero has to be a real date within the limits")
   }
@@ -115,6 +118,13 @@ fn perform(command: Command) {
   // The years that are checked are the ones that were asked for.
   claim if succeeds and command is :check(first, last) | :run(first, last, _) {
     any check.check(years) returned _ { years.first == first and years.last == last }
+  }
+
+  // Answers are judged with the day zero and the years that were asked for.
+  claim if succeeds and command is :verify(first, last, counting) {
+    any verify.verify(years, zero) returned _ {
+      Counting.zero(counting) returned (zero) and years?.first == first and years?.last == last
+    }
   }
 
   match command {

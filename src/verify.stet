@@ -1,10 +1,11 @@
 // The verify command, which judges the answers of someone else's code.
-import ./calendar { DayCount }
+import ./calendar { Date, DayCount }
 import ./check { Years }
+import ./counting { count_of }
 import ./coverage { Coverage }
 import ./eras
 import ./findings { Findings }
-import ./input
+import ./input { Lines }
 import ./mistakes { Mistakes }
 import ./notation { Answer, parse_answer }
 
@@ -23,7 +24,32 @@ type Verifier {
 
 data Verdict { findings: Findings, answers: Int, wrong: Int, missing: Int? }
 
+spec fn is_for(answer: Answer, date: Date) -> Bool {
+  (answer.date.year, answer.date.month, answer.date.day) == (date.year, date.month, date.day)
+}
+
+pub spec fn is_right(answer: Answer, zero: Int) -> Bool {
+  any date: Date {
+    is_for(answer, date) and answer.count == count_of(date) - zero
+  }
+}
+
+spec fn Verifier.needs(self, date: Date) -> Bool {
+  @coverage is some(coverage) and coverage.required.has(count_of(date))
+}
+
+spec fn Verifier.has(self, date: Date) -> Bool {
+  @coverage is some(coverage) and coverage.has(count_of(date))
+}
+
 fn Verifier.judge(edit self, answer: Answer) {
+  claim @zero == old @zero
+  claim @mistakes.is_empty() == ((old @mistakes).is_empty() and is_right(answer, @zero))
+  claim every date: Date { @needs(date) == (old self).needs(date) }
+  claim every date: Date {
+    if @has(date) { (old self).has(date) or is_for(answer, date) }
+  }
+
   @answers += 1
   date = answer.date.real() else {
     @wrong += 1
@@ -41,6 +67,12 @@ fn Verifier.judge(edit self, answer: Answer) {
 }
 
 fn Verifier.verdict(take self) -> Verdict {
+  claim if result.findings.count <= 0 {
+    (old self).mistakes.is_empty() and every date: Date {
+      if (old self).needs(date) { (old self).has(date) }
+    }
+  }
+
   var findings = Findings()
   (take @mistakes).report(edit findings)
   missing: Int? = if take @coverage is some(coverage) {
@@ -59,9 +91,41 @@ fn Verdict.summary(self) -> Text {
 }
 
 pub fn verify(years: Years?, zero: DayCount) {
+  // It only succeeds once the input has ended, and if each line was read as a right answer.
+  claim if succeeds { last Lines.next returned none }
+  claim after Lines.next(_) returned some(line) { parse_answer(line) called }
+  claim if succeeds { parse_answer never failed _ and Lines.next never failed _ }
+  claim if succeeds {
+    every parse_answer(_) returned answer { is_right(answer, zero) }
+  }
+
+  // And then no date in the given years was left out.
+  claim if succeeds and years is some(given) {
+    every date: Date {
+      if given.first <= date.year <= given.last {
+        any parse_answer(_) returned answer { is_for(answer, date) }
+      }
+    }
+  }
+
   var verifier = Verifier { zero, coverage: years.map(given => Coverage(given)) }
-  var lines = input.Lines()
+  var lines = Lines()
   while lines.next() is some(line) {
+    invariant verifier.zero == zero
+    invariant if verifier.mistakes.is_empty() {
+      every parse_answer(_) returned answer { is_right(answer, zero) }
+    }
+
+    invariant every date: Date {
+      verifier.needs(date) == (years is some(given) and given.first <= date.year <= given.last)
+    }
+
+    invariant every date: Date {
+      if verifier.has(date) {
+        any parse_answer(_) returned answer { is_for(answer, date) }
+      }
+    }
+
     answer = parse_answer(line) catch problem { fail lines.error(problem) }
     verifier.judge(answer)
   }
