@@ -75,3 +75,46 @@ pub fn parse_answer(line: [u8]) -> Answer fails Problem {
   count = parse_count(line[count_start..]) else fail Problem.unreadable
   Answer { date: parse_date(line[..date_end]), count }
 }
+
+// The line that `convert` prints.
+pub fn answer_text(date: Date, count: Count) -> Text {
+  claim parse_answer(result) == Answer { date: WrittenDate.of(date), count }
+
+  (date_part, count_part) = ("{date}", "{count}")
+  proof date_reads_back(date, date_part)
+  proof count_reads_back(count, count_part)
+  line = "{date_part} {count_part}"
+  prove line.bytes.find_in(separators) == date_part.size
+  prove line.bytes.skip(date_part.size, blanks) == date_part.size + 1
+  prove line.bytes[..date_part.size] == date_part.bytes
+  prove line.bytes[date_part.size + 1..] == count_part.bytes
+  line
+}
+
+spec fn has_no_separator(text: [u8]) -> Bool {
+  every byte in text { not separators.has(byte) }
+}
+
+proof fn count_reads_back(count: Count, text: [u8]) {
+  require text == signed_decimal(count)
+  claim parse_count(text) == count and text.size > 0 and has_no_separator(text)
+
+  int_reads_back(count, 0)
+  number_reads_back(count.abs(), 0)
+}
+
+proof fn date_reads_back(date: Date, text: [u8]) {
+  require text == date_text(date.year, date.month, date.day).bytes
+  claim parse_date(text) == WrittenDate.of(date) and has_no_separator(text)
+
+  number_reads_back(date.year.abs(), 4)
+  number_reads_back(date.month, 2)
+  number_reads_back(date.day, 2)
+  spec year = zero_padded(date.year.abs(), 4)
+  spec year_size = text.size - 6
+  prove zero_padded(date.month, 2).size == 2 and zero_padded(date.day, 2).size == 2
+  prove text[year_size + 1..year_size + 3] == zero_padded(date.month, 2)
+  prove text[year_size + 4..] == zero_padded(date.day, 2)
+  prove text[Int(date.year < 0)..year_size] == year
+  prove parsed_int(text[..year_size]) == date.year
+}

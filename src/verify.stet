@@ -43,7 +43,7 @@ spec fn Verifier.has(self, date: Date) -> Bool {
 }
 
 fn Verifier.judge(edit self, answer: Answer) {
-  claim @zero == old @zero
+  claim @zero == old @zero and (@coverage is none) == (old @coverage is none)
   claim @mistakes.is_empty() == ((old @mistakes).is_empty() and is_right(answer, @zero))
   claim every date: Date { @needs(date) == (old self).needs(date) }
   claim every date: Date {
@@ -71,6 +71,10 @@ fn Verifier.verdict(take self) -> Verdict {
     (old self).mistakes.is_empty() and every date: Date {
       if (old self).needs(date) { (old self).has(date) }
     }
+  }
+
+  claim if (old self).mistakes.is_empty() and (old self).coverage is none {
+    result.findings.count == 0
   }
 
   var findings = Findings()
@@ -108,12 +112,19 @@ pub fn verify(years: Years?, zero: DayCount) {
     }
   }
 
+  // If no years are given, right answers are never rejected.
+  claim if fails Rejected and years is none {
+    any parse_answer(_) returned answer { not is_right(answer, zero) }
+  }
+
   var verifier = Verifier { zero, coverage: years.map(given => Coverage(given)) }
   var lines = Lines()
   while lines.next() is some(line) {
-    invariant verifier.zero == zero
+    invariant verifier.zero == zero and (verifier.coverage is none) == (years is none)
     invariant if verifier.mistakes.is_empty() {
       every parse_answer(_) returned answer { is_right(answer, zero) }
+    } else {
+      any parse_answer(_) returned answer { not is_right(answer, zero) }
     }
 
     invariant every date: Date {
