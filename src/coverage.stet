@@ -8,6 +8,7 @@ import ./spans { Span }
 
 // Answers in date order only lengthen the last span, unless they leave a gap.
 pub type Coverage { pub readonly required: Span, answered: List<Span> = [] }
+  claim every span in @answered { span.last <= @required.last }
 
 pub spec fn Coverage.has(self, day: Int) -> Bool {
   any span in @answered { span.has(day) }
@@ -50,20 +51,25 @@ fn report_gap(first: Int, last: Int, edit findings: Findings) -> Int {
 // Returns how many days had no answer.
 pub fn Coverage.report(take self, edit findings: Findings) -> Int {
   claim findings.count >= old findings.count
-  claim if findings.count == old findings.count { (old self).is_complete() }
+  claim (findings.count == old findings.count) == (old self).is_complete()
 
   @answered.sort_by_int(span => span.first)
   var next_day: Int = @required.first, missing = 0
-  for span in @answered {
-    // Unless a gap has been reported, every day so far has had an answer.
+  for i, span in @answered {
+    // A gap has been reported just if some day so far has had no answer.
+    invariant next_day >= @required.first and every j in 0..i { @answered[j].last < next_day }
     invariant findings.count >= old findings.count
     invariant if findings.count == old findings.count {
       every day in @required.first..next_day { @has(day) }
+    } else {
+      not @is_complete()
     }
 
+    prove if next_day < span.first { not @has(next_day) }
     missing += report_gap(next_day, span.first - 1, edit findings)
     next_day = max(next_day, span.last + 1)
   }
 
+  prove not @has(next_day)
   missing + report_gap(next_day, @required.last, edit findings)
 }

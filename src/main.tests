@@ -516,6 +516,15 @@ test "one missing date is enough for verify to fail" with scenarios {
   })
 }
 
+test "dates that come again later don't hide the ones that were answered first" with scenarios {
+  with_tool(() => {
+    lines = leap_year_answers(2000, " ", 10_957)
+    again = lines[100..] + lines[..100] + lines[200..210]
+    expect run_command("verify 2000 2000", input: again.join("\n"))
+      == CommandResult { stdout: "Answers: 376. Wrong: 0. Missing dates: 0.\n" }
+  })
+}
+
 test "verify sorts every kind of finding, across all the years that there are" with scenarios {
   with_tool(() => {
     lines = "1970-01-03 2\n1970-01-02 4\n1970-01-01 0\n1970-01-01 3\n1970-01-01 -1000\n"
