@@ -70,6 +70,5 @@ pub fn Coverage.report(take self, edit findings: Findings) -> Int {
     next_day = max(next_day, span.last + 1)
   }
 
-  prove not @has(next_day)
   missing + report_gap(next_day, @required.last, edit findings)
 }

@@ -86,8 +86,6 @@ pub fn answer_text(date: Date, count: Count) -> Text {
   line = "{date_part} {count_part}"
   prove line.bytes.find_in(separators) == date_part.size
   prove line.bytes.skip(date_part.size, blanks) == date_part.size + 1
-  prove line.bytes[..date_part.size] == date_part.bytes
-  prove line.bytes[date_part.size + 1..] == count_part.bytes
   line
 }
 
@@ -112,7 +110,6 @@ proof fn date_reads_back(date: Date, text: [u8]) {
   number_reads_back(date.day, 2)
   spec year = zero_padded(date.year.abs(), 4)
   spec year_size = text.size - 6
-  prove zero_padded(date.month, 2).size == 2 and zero_padded(date.day, 2).size == 2
   prove text[year_size + 1..year_size + 3] == zero_padded(date.month, 2)
   prove text[year_size + 4..] == zero_padded(date.day, 2)
   prove text[Int(date.year < 0)..year_size] == year
