@@ -1,7 +1,8 @@
 # datebench
 
 Converts proleptic Gregorian dates to day counts and back in three ways, checks them against each
-other, and times them. Day 0 is 1970-01-01. Year 0 is 1 BC, and year -1 is 2 BC.
+other, and times them. It also converts your dates, and verifies your own code's answers. Day 0 is
+1970-01-01. Year 0 is 1 BC, and year -1 is 2 BC.
 
 | Method | How it works | In batches |
 |-|-|-|
@@ -64,8 +65,59 @@ range over their median. A case that's timed one at a time has `, one at a time`
 Older reports still open, and their times count as times in batches. Don't compare those from before
 the tuning that brought in batches: they hold times for single dates, under the batches' names.
 
-It exits with 1 if a method gave a wrong answer, and with 2 for a wrong command line or a report that
-can't be read or saved.
+These commands exit with 1 if a method gave a wrong answer, and with 2 for a wrong command line or a
+report that can't be read or saved.
+
+## Converting your dates
+`convert` reads a date or a count from each line of standard input, and prints both.
+
+    $ printf '2024-02-29\n-1\n' | out/datebench convert
+    2024-02-29 19782
+    1969-12-31 -1
+
+A date is an optional sign, a year of four or more digits, and a two-digit month and day, as in
+`-0044-03-15`. A count is an optional sign and up to 18 digits. Blank lines, spaces and tabs around a
+line, and Windows line ends are ignored. An unreadable line, a date that doesn't exist, or a year
+outside -2,147,483,648 to 2,147,483,647 stops it with exit 2 and the line's number.
+
+If your code counts from another date, give that to `convert` or `verify`, as in
+`--day-zero 1900-01-01`.
+
+## Verifying your own code
+`verify` reads one answer from each line: a date and a count, with one comma or with spaces or tabs
+between them. They can come in any order, and each is judged. If you give a first and a last year,
+every date in them needs an answer too.
+
+Say that `my_to_days` and `my_to_date` each convert one line at a time. Ask `convert` for the counts of
+the first and last dates, list all the counts and dates between them, and try both directions:
+
+    $ printf '1900-01-01\n2099-12-31\n' | out/datebench convert
+    1900-01-01 -25567
+    2099-12-31 47481
+    $ seq -25567 47481 > counts
+    $ out/datebench convert < counts | cut -d ' ' -f 1 > dates
+
+    $ ./my_to_days < dates | paste dates - | out/datebench verify 1900 2099
+    1900-01-01 to 1900-02-28: 1 too low
+    Answers: 73,049. Wrong: 59. Missing dates: 0.
+
+    $ ./my_to_date < counts | paste - counts | out/datebench verify 1900 2099
+    Answers: 73,049. Wrong: 0. Missing dates: 0.
+
+| Finding | What it means |
+|-|-|
+| `1900-03-01 to 1900-12-31: 1 too high`, or `too low` | Each of these dates came with a count that's off by that much. If your code gave the date, "too high" means that the date is too early |
+| `1900-02-29: no such date` | An answer has a date that doesn't exist |
+| `2000-03-01 to 2000-03-31: missing` | These dates are in the given years, and had no answer at all |
+
+It prints the first 20 findings by date, and counts the rest. It exits with 0 if there are none, and
+else with 1. An unreadable line, a year beyond the limits or an input with no answers gives exit 2, and
+nothing on standard output.
+
+Ten million lines take `convert` under 2 seconds and `verify` about 1, in under 3 MB, in any years.
+Since a later answer could fill a gap or join two stretches, `verify` has to remember each gap in the
+given years and each stretch of wrong answers. Ten million shuffled wrong answers take it 3 seconds and
+630 MB.
 
 ## What's proved
 These hold for all three methods, and every date in the years -2,147,483,648 to 2,147,483,647.
@@ -89,9 +141,10 @@ These are proved of the tool around them. Each says where its proof stops.
   the right answers, in both directions, in batches and one at a time. This too holds whatever the
   methods answer, as long as the same question gets the same answer. That right answers do pass, and
   that an answer which was never written doesn't, are only tested.
-- **A wrong answer** that either check finds makes the tool exit with 1, and nothing else does. Nothing
-  is timed or saved until both have passed. It exits with 0 only if the command ran to its end, or it
-  printed help. Which wrong answer is reported, and that a good command isn't refused, are only tested.
+- **A wrong answer** that either check finds makes the tool exit with 1, and nothing else does but
+  `verify`'s findings. Nothing is timed or saved until both have passed. It exits with 0 only if the
+  command ran to its end, or it printed help. Which wrong answer is reported, and that a good command
+  isn't refused, are only tested.
 - **A method's name** runs that method's conversions, and not another's, when it's checked and when
   it's timed. A case in batches runs the batch code, and one that's one at a time converts each date by
   its own call. The timed walk sets out from 1970, and extra/timing is given the `--time` that you
@@ -105,6 +158,14 @@ These are proved of the tool around them. Each says where its proof stops.
 - **Saving** changes only the file that you named, and only if that's missing or is a report. What's
   written is every run that was read from it, and then the new one. Replacing the file safely is
   left to the standard library, and is only tested here.
+- **`verify`** exits with 0 only if each line was read as a real date with its right count, from the
+  day zero that you gave, and every date in the given years was among them. If no years are given, it
+  never exits with 1 for right answers. Splitting the input into lines, which spellings are read and
+  as what, that right answers pass when years are given, and the findings and totals that it prints are
+  only tested. Those findings and totals are compared with [a slow model's](src/verify_model.tests).
+- **`convert`** only prints lines that `verify` reads as right answers, with the same day zero. A line
+  is converted to one that has the same date or count. Splitting the input into lines, that each is
+  printed once and in order, that no good line is refused, and passing on your day zero are only tested.
 
 ## What's only tested
 Besides what's named above:
@@ -112,8 +173,9 @@ Besides what's named above:
 - That a path with no folder to save in is refused before the check.
 - That the walk's time grows with the distance from 1970.
 - Reading the command line, the exit code 2, and the wording and layout of all that's printed.
-- That the check, the timing and the printing don't crash. Their indexes and sums are checked as the
-  tool runs, and one that failed would stop it with 101.
+- That the check, the timing, `convert`, `verify` and the printing don't crash. Their indexes and sums
+  are checked as the tool runs, and one that failed would stop it with 101.
+- That `convert` and `verify` get through ten million lines. Their speed and memory were measured by hand.
 
 `slow/all_batches.sh` runs the built tool's check on every year that can be packed.
 `slow/one_at_a_time.sh` reads its machine code, to check that the compiler hasn't put the single dates
