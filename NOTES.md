@@ -1,13 +1,10 @@
 # Notes
 
 ## Open questions
-- **May `verify`'s memory grow when right answers, in date order, leave gaps in the given years?** It
-  does, by 16 bytes a gap. Answers may come in any order, so a later one could fill any gap, and each
-  has to be remembered until the input ends. Gaps outside the given years, or with none given, are free.
-- **Does `verify` accept what `convert` prints for an empty input?** No. That's no answers, which the
-  ticket says to refuse. Every line that `convert` does print is accepted.
-- **May an answer have spaces beside its comma?** No. "One comma or spaces or tabs" is read as one or
-  the other, so `2024-02-29, 19782` is unreadable.
+- **Should `--spreadsheet` cover January and February 1900?** It doesn't, and starts at 1900-03-01,
+  which is 61. Excel gives 60 to 1900-02-29, a date that never was, so its numbers for the two months
+  before would break rule 4. Other spreadsheets give those months other numbers, too. So a ledger that
+  has 1900-01-01 for "no date" stops the command, and `verify 1900 LAST` is refused.
 - **How far may a range reach?** SPEC.md says "far before year zero", and a day count has to fit in
   some type. A year is a signed 32-bit number, from -2,147,483,648 to 2,147,483,647. The walk
   passes every year on the way to either end.
@@ -36,7 +33,11 @@
     other way round.
 11. No time is printed or saved for a conversion that gave a wrong answer on the dates that are timed.
 12. `verify` exits with 0 only if every answer was right, and every date in the given years had one.
-13. Whatever `convert` prints, `verify` accepts as right, with the same day zero.
+13. Whatever `convert` prints, `verify` accepts as right, with the same day zero or `--spreadsheet`.
+14. With `--spreadsheet`, a count is only printed or accepted as right if it's the spreadsheet's number
+    for that date.
+15. Without `--spreadsheet`, input that was readable before a byte-order mark and blanks beside a comma
+    were allowed still gets the same answer.
 
 ## Other rules
 - While checking the given years, the walk sets out from the start of each date's year, which it
@@ -61,9 +62,14 @@
   or is really a file. No folder is made. If the save fails all the same, the times are still printed.
 - `compare` exits with 0 even if the later build is slower.
 - A line of input may be of any length, and a year may have any number of leading zeros. A count's
-  leading zeros are among its 18 digits. A byte-order mark makes its line unreadable.
+  leading zeros are among its 18 digits.
+- One byte-order mark at the very start of the input is ignored. Any other makes its line unreadable,
+  even if only blanks or blank lines come before it.
+- `verify` refuses an input with no answers, though that's what `convert` prints for an empty one.
 - In `verify`, a count that's beyond every year is just a wrong answer. A date that doesn't exist
   counts as an answer, but not as one for any real date. If its year is beyond the limits, it stops
   the command.
+- With `--spreadsheet`, a date that doesn't exist stops `verify` if it's written with a month before
+  1900-03 or a year after 9999, as Excel's 1900-02-29 is. Any other, even 9999-13-01, is a finding.
 - A date with a wrong answer isn't missing. One with several different wrong answers is in a stretch
   for each.
