@@ -84,7 +84,7 @@ If your code counts from another date, give that to `convert` or `verify`, as in
 `--day-zero 1900-01-01`.
 
 ## Verifying your own code
-`verify` reads one answer from each line: a date and a count, with one comma or with spaces or tabs
+`verify` reads one answer from each line: a date and a count, with spaces or tabs, one comma, or both
 between them. They can come in any order, and each is judged. If you give a first and a last year,
 every date in them needs an answer too.
 

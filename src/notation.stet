@@ -68,10 +68,11 @@ pub fn parse_real_date(text: [u8]) -> Date fails Problem {
 
 pub data Answer { date: WrittenDate, count: Count }
 
-// The date and the count are separated by one comma, or else by blanks.
+// The date and the count are separated by blanks, by one comma, or by both.
 pub fn parse_answer(line: [u8]) -> Answer fails Problem {
   date_end = line.find_in(separators) else fail Problem.unreadable
-  count_start = if line[date_end] == ',' { date_end + 1 } else { line.skip(date_end, blanks) }
+  var count_start = line.skip(date_end, blanks)
+  if line.get(count_start) is some(',') { count_start = line.skip(count_start + 1, blanks) }
   count = parse_count(line[count_start..]) else fail Problem.unreadable
   Answer { date: parse_date(line[..date_end]), count }
 }

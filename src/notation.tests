@@ -47,11 +47,12 @@ test "every date that's printed reads back" (day: DayCount) {
   expect parse_real_date("{eras.to_date(day)}") == eras.to_date(day)
 }
 
-test "an answer's date and count are separated by one comma, or by blanks" {
-  expect parse_answer("1900-02-29" + each(",", " ", "\t", " \t ") + "-5")
+test "an answer's date and count are separated by blanks, by one comma, or by both" {
+  expect parse_answer("1900-02-29" + each(",", " ", "\t", " \t ", ", ", " ,", " \t,\t ") + "-5")
     == Answer { date: WrittenDate { year: 1900, month: 2, day: 29 }, count: -5 }
-  expect parse_answer("1900-02-29" + each("", ",,", ", ", " ,", ";") + "-5") fails :unreadable
+  expect parse_answer("1900-02-29" + each("", ",,", ", ,", " ,, ", ";") + "-5") fails :unreadable
   expect parse_answer(
     each("1970-01-01", "1970-01-01,", "0 1970-01-01", "1970-01-01 0 0", ",0")
   ) fails :unreadable
+  expect parse_answer("1970-01-01" + each(" ", " ,", " , ", ", 0,", " 0 , 0")) fails :unreadable
 }
