@@ -77,8 +77,9 @@ report that can't be read or saved.
 
 A date is an optional sign, a year of four or more digits, and a two-digit month and day, as in
 `-0044-03-15`. A count is an optional sign and up to 18 digits. Blank lines, spaces and tabs around a
-line, and Windows line ends are ignored. An unreadable line, a date that doesn't exist, or a year
-outside -2,147,483,648 to 2,147,483,647 stops it with exit 2 and the line's number.
+line, Windows line ends, and one byte-order mark at the very start of the input are ignored. An
+unreadable line, a date that doesn't exist, or a year outside -2,147,483,648 to 2,147,483,647 stops it
+with exit 2 and the line's number.
 
 If your code counts from another date, give that to `convert` or `verify`, as in
 `--day-zero 1900-01-01`.

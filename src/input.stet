@@ -7,8 +7,10 @@ import ./notation { Problem, blanks, max_count_digits }
 // enough to show.
 const max_zeros = "0".repeat(max_count_digits + 1)
 
-// With those left out, no readable line is this long.
+// With those left out, no readable line is longer than this.
 const max_kept_bytes = 64
+
+const byte_order_mark = "\u{feff}"
 
 pub data BadLine { number: Int, problem: Problem }
 
@@ -57,11 +59,13 @@ fn Lines.read_line(edit self) {
   @has_ended = true
 }
 
-// Returns the next line that isn't blank, without the blanks around it.
+// Returns the next line that isn't blank, without the blanks around it. A byte-order mark is only
+// left out at the very start of the input.
 pub fn Lines.next(edit self) -> List<u8>? {
   while not @has_ended {
     @read_line()
-    text = (@line.strip_suffix("\r") else @line).trim_chars(blanks)
+    unmarked = if @number == 1 { @line.strip_prefix(byte_order_mark) else @line } else { @line }
+    text = (unmarked.strip_suffix("\r") else unmarked).trim_chars(blanks)
     if not text.is_empty() { return copy text }
   }
 

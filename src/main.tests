@@ -391,6 +391,46 @@ test "an unreadable line stops convert" with scenarios {
   })
 }
 
+const mark = "\u{feff}"
+
+test "a byte-order mark at the very start is ignored" with scenarios {
+  with_tool(() => {
+    start = mark + each("", " \t", "\n", "\r\n")
+    expect run_command("convert", input: start + "19782")
+      == CommandResult { stdout: "2024-02-29 19782\n" }
+    expect run_command("verify", input: start + "2024-02-29, 19782")
+      == CommandResult { stdout: "Answers: 1. Wrong: 0.\n" }
+    expect run_command("verify", input: start) == CommandResult {
+      exit_code: 2,
+      stderr: "datebench: there are no answers on standard input\n",
+    }
+  })
+}
+
+test "a byte-order mark anywhere else is unreadable" with scenarios {
+  with_tool(() => {
+    (lines, number): (Text, Int) = each(
+      ("{mark}{mark}2024-02-29,19782", 1),
+      (" {mark}2024-02-29,19782", 1),
+      ("2024-02-29,19782{mark}", 1),
+      ("\n{mark}2024-02-29,19782", 2),
+      ("{mark}2024-02-29 , 19782\n{mark}2024-03-01,19783\n", 2),
+    )
+
+    expect run_command("verify", input: lines)
+      == CommandResult { exit_code: 2, stderr: "datebench: line {number}: it can't be read\n" }
+  })
+}
+
+test "an answer is read with every part at its longest" with scenarios {
+  with_tool(() => {
+    padding = " \t".repeat(50)
+    date = "-{"0".repeat(50)}2000000000-01-01"
+    line = [mark, date, ",", "-000000730485719528", "\r\n"].join(padding)
+    expect run_command("verify", input: line) == CommandResult { stdout: "Answers: 1. Wrong: 0.\n" }
+  })
+}
+
 test "a day zero that isn't a real date within the limits is refused" with scenarios {
   with_tool(() => {
     date = each("1900-02-29", "2024-13-01", "2147483648-01-01", "970-01-01", "0", "''")
