@@ -2,13 +2,13 @@
 import ./calendar { DayCount }
 import ./eras
 import ./input
-import ./notation { Problem, answer_text, parse_answer, parse_count, parse_date, parse_real_date }
+import ./notation { Problem, WrittenDate, answer_text, parse_answer, parse_count, parse_date }
+import ./numbering { Numbering }
 import ./verify
 
-// `zero` is the day that's counted as 0.
-pub fn converted(line: [u8], zero: DayCount) -> Text fails Problem {
+pub fn converted(line: [u8], numbering: Numbering) -> Text fails Problem {
   // The result reads back as a right answer, for the count or the date that was given.
-  claim if succeeds { verify.is_right(parse_answer(result), zero) }
+  claim if succeeds { verify.is_right(parse_answer(result), numbering) }
   claim if succeeds {
     if parse_count(line) is some(count) {
       parse_answer(result).count == count
@@ -18,20 +18,24 @@ pub fn converted(line: [u8], zero: DayCount) -> Text fails Problem {
   }
 
   if parse_count(line) is some(count) {
-    day = DayCount.of(zero + count) else fail Problem.beyond_limits
-    return answer_text(eras.to_date(day), count)
+    day = DayCount.of(numbering.zero() + count) else fail numbering.out_of_range()
+    date = eras.to_date(day)
+    if not numbering.covers(WrittenDate.of(date)) { fail numbering.out_of_range() }
+    return answer_text(date, count)
   }
 
-  date = parse_real_date(line)
-  answer_text(date, eras.to_days(date) - zero)
+  written = parse_date(line)
+  if not numbering.covers(written) { fail numbering.out_of_range() }
+  date = written.real() else fail Problem.no_such_date
+  answer_text(date, eras.to_days(date) - numbering.zero())
 }
 
-pub fn convert(zero: DayCount) {
-  claim before Console.print(text) { verify.is_right(parse_answer(text), zero) }
+pub fn convert(numbering: Numbering) {
+  claim before Console.print(text) { verify.is_right(parse_answer(text), numbering) }
 
   var lines = input.Lines()
   while lines.next() is some(line) {
-    text = converted(line, zero) catch problem { fail lines.error(problem) }
+    text = converted(line, numbering) catch problem { fail lines.error(problem) }
     Console.print(text)
   }
 }

@@ -5,13 +5,14 @@ import file_details
 import io
 import system
 import ./bench
-import ./calendar { DayCount, Year }
+import ./calendar { Year }
 import ./check { Years }
 import ./convert
 import ./counting { count_of }
 import ./eras
 import ./input
 import ./notation
+import ./numbering { Numbering }
 import ./reports
 import ./results
 import ./sample_check
@@ -34,7 +35,8 @@ data Run {
 }
 
 data Counting {
-  day_zero: Text = "1970-01-01",  // the date that is day 0
+  day_zero: Text?,    // the date that is day 0 (1970-01-01 by default)
+  spreadsheet: Bool,  // use a spreadsheet's day numbers, from 1900-03-01 to 9999-12-31
 }
 
 type TimePerCase = Duration where it > 0s, "has to be more than 0s"
@@ -59,14 +61,36 @@ fn optional_years(first: Year?, last: Year?) -> Years? {
   }
 }
 
-fn Counting.zero(self) -> DayCount {
-  claim if succeeds { result == count_of(notation.parse_real_date(@day_zero)) }
+fn Counting.numbering(self) -> Numbering {
+  claim if succeeds {
+    match result {
+      :spreadsheet => @spreadsheet and @day_zero is none
+      :from(zero) => {
+        not @spreadsheet
+          and zero
+            == if @day_zero is some(text) { count_of(notation.parse_real_date(text)) } else { 0 }
+      }
+    }
+  }
 
-  date = notation.parse_real_date(@day_zero) catch _ {
+  text = @day_zero else return if @spreadsheet { :spreadsheet } else { :from(0) }
+  if @spreadsheet {
+    fail cli.invalid("datebench", "give --spreadsheet or --day-zero, but not both")
+  }
+
+  date = notation.parse_real_date(text) catch _ {
     fail cli.invalid("datebench", "--day-zero has to be a real date within the limits")
   }
 
-  eras.to_days(date)
+  :from(eras.to_days(date))
+}
+
+fn verify_answers(years: Years?, numbering: Numbering) {
+  if years is some(given) and not numbering.covers_years(given) {
+    fail cli.invalid("datebench", "with --spreadsheet, the years have to be from 1901 to 9999")
+  }
+
+  verify.verify(years, numbering)
 }
 
 // Checks every date in these years, and then the samples that are about to be timed.
@@ -120,10 +144,12 @@ fn perform(command: Command) {
     any check.check(years) returned _ { years.first == first and years.last == last }
   }
 
-  // Answers are judged with the day zero and the years that were asked for.
+  // Answers are judged with the numbering and the years that were asked for.
   claim if succeeds and command is :verify(first, last, counting) {
-    any verify.verify(years, zero) returned _ {
-      Counting.zero(counting) returned (zero) and years?.first == first and years?.last == last
+    any verify.verify(years, numbering) returned _ {
+      Counting.numbering(counting) returned (numbering)
+        and years?.first == first
+        and years?.last == last
     }
   }
 
@@ -131,8 +157,9 @@ fn perform(command: Command) {
     :check(first, last) => check_all(years_between(first, last), [])
     :run(first, last, options) => run(years_between(first, last), options)
     :compare(earlier, later) => compare(earlier.path(), later.path())
-    :convert(counting) => convert.convert(counting.zero())
-    :verify(first, last, counting) => verify.verify(optional_years(first, last), counting.zero())
+    :convert(counting) => convert.convert(counting.numbering())
+    :verify(first, last, counting) =>
+      verify_answers(optional_years(first, last), counting.numbering())
   }
 }
 

@@ -5,7 +5,7 @@ import server/scenarios {
   CommandResult, check_all_or_nothing, check_concurrent, read_file, run_command, write_file,
 }
 import ./asking { Ask }
-import ./calendar { Date }
+import ./calendar { Date, DayCount }
 import ./eras
 import ./faults { FaultyMethods, wrong_count, wrong_date }
 import ./methods { Method }
@@ -593,6 +593,117 @@ test "verify refuses years or a day zero that make no sense" with scenarios {
     options = each("1970", "1971 1970", "0 2147483648", "1 2 3", "--day-zero 1900-02-29")
     result = run_command("verify {options}", input: "1970-01-01 0\n")
     expect result.exit_code == 2 and result.stdout == ""
+  })
+}
+
+const not_covered = "--spreadsheet covers 1900-03-01 to 9999-12-31, which are 61 to 2958465"
+
+test "convert prints a spreadsheet's numbers" with scenarios {
+  with_tool(() => {
+    lines = "2024-02-29\n25569\n1904-01-01\n36526\n2100-02-28\n2100-03-01\n2958465\n"
+    expect run_command("convert --spreadsheet", input: lines) == CommandResult {
+      stdout: """
+        2024-02-29 45351
+        1970-01-01 25569
+        1904-01-01 1462
+        2000-01-01 36526
+        2100-02-28 73109
+        2100-03-01 73110
+        9999-12-31 2958465
+
+        """,
+    }
+  })
+}
+
+test "convert prints what came before a number that a spreadsheet lacks" with scenarios {
+  with_tool(() => {
+    lines = "{mark}45292\r\n9999-12-31\r\n2958466\r\n45293\r\n"
+    expect run_command("convert --spreadsheet", input: lines) == CommandResult {
+      exit_code: 2,
+      stdout: "2024-01-01 45292\n9999-12-31 2958465\n",
+      stderr: "datebench: line 3: {not_covered}\n",
+    }
+  })
+}
+
+test "verify accepts a spreadsheet's export" with scenarios {
+  with_tool(() => {
+    lines = "{mark}2024-02-29,45351\r\n2024-03-01, 45352\r\n1970-01-01 \t, 25569\r\n"
+      + "9999-12-31\t2958465\r\n"
+    expect run_command("verify --spreadsheet", input: lines)
+      == CommandResult { stdout: "Answers: 4. Wrong: 0.\n" }
+  })
+}
+
+test "verify has the same findings with a spreadsheet's numbers" with scenarios {
+  with_tool(() => {
+    lines = "2023-01-01,44927\n2023-02-28,43523\n2023-02-29,44986\n2023-03-01,43524\n2023-12-31,0\n"
+    expect run_command("verify 2023 2023 --spreadsheet", input: lines) == CommandResult {
+      exit_code: 1,
+      stdout: """
+        2023-01-02 to 2023-02-27: missing
+        2023-02-28 to 2023-03-01: 1,462 too low
+        2023-02-29: no such date
+        2023-03-02 to 2023-12-30: missing
+        2023-12-31: 45,291 too low
+        Answers: 5. Wrong: 4. Missing dates: 361.
+
+        """,
+    }
+  })
+}
+
+test "verify judges all that's written in the months that --spreadsheet covers" with scenarios {
+  with_tool(() => {
+    lines = "1900-03-00,60\n1900-03-01,60\n1900-03-02,62\n9999-12-31,2958466\n9999-13-01,2958466\n"
+    expect run_command("verify 1901 9999 --spreadsheet", input: lines) == CommandResult {
+      exit_code: 1,
+      stdout: """
+        1900-03-00: no such date
+        1900-03-01: 1 too low
+        1901-01-01 to 9999-12-30: missing
+        9999-12-31: 1 too high
+        9999-13-01: no such date
+        Answers: 5. Wrong: 4. Missing dates: 2,958,098.
+
+        """,
+    }
+  })
+}
+
+test "verify stops at a date that --spreadsheet doesn't cover" with scenarios {
+  with_tool(() => {
+    answer = each(
+      "1850-06-01,-18109",
+      "1899-12-31,1",
+      "1899-13-01,2",
+      "1900-01-01,1",
+      "1900-02-28,60",
+      "1900-02-29,60",
+      "10000-00-01,45351",
+      "10000-01-01,2958466",
+    )
+
+    expect run_command("verify --spreadsheet", input: "2024-02-29,45351\n\n{answer}\n")
+      == CommandResult { exit_code: 2, stderr: "datebench: line 3: {not_covered}\n" }
+  })
+}
+
+test "verify refuses years that --spreadsheet doesn't wholly cover" with scenarios {
+  with_tool(() => {
+    years = each("9999 10000", "1900 1900", "1900 2024", "1899 1901", "-2024 2024")
+    result = run_command("verify {years} --spreadsheet", input: "9999-12-31,2958465\n")
+    expect result.exit_code == 2 and result.stdout == "" and result.stderr.contains("1901 to 9999")
+  })
+}
+
+test "--spreadsheet is refused with any day zero" with scenarios {
+  with_tool(() => {
+    (command, line) = each(("convert", "45351\n"), ("verify", "2024-02-29,45351\n"))
+    date = each("1970-01-01", "1899-12-30", "1900-02-29", "''")
+    result = run_command("{command} --spreadsheet --day-zero {date}", input: line)
+    expect result.exit_code == 2 and result.stdout == "" and result.stderr.contains("not both")
   })
 }
 

@@ -29,10 +29,11 @@ pub fn WrittenDate.real(self) -> Date? {
 }
 
 // Why a line stops the command.
-pub table Problem | message: Str {
-  unreadable      | "it can't be read"
-  beyond_limits   | "the year has to be from -2147483648 to 2147483647"
-  no_such_date    | "no such date"
+pub table Problem    | message: Str {
+  unreadable         | "it can't be read"
+  beyond_limits      | "the year has to be from -2147483648 to 2147483647"
+  beyond_spreadsheet | "--spreadsheet covers 1900-03-01 to 9999-12-31, which are 61 to 2958465"
+  no_such_date       | "no such date"
 }
 
 // How many digits follow the optional sign. It's 0 if anything else does.

@@ -1,5 +1,5 @@
 // The verify command, which judges the answers of someone else's code.
-import ./calendar { Date, DayCount }
+import ./calendar { Date }
 import ./check { Years }
 import ./counting { count_of }
 import ./coverage { Coverage }
@@ -8,6 +8,7 @@ import ./findings { Findings }
 import ./input { Lines }
 import ./mistakes { Mistakes }
 import ./notation { Answer, parse_answer }
+import ./numbering { Numbering }
 
 pub data NoAnswers {}
 
@@ -15,7 +16,7 @@ pub data NoAnswers {}
 pub data Rejected {}
 
 type Verifier {
-  zero: DayCount,       // The day that's counted as 0.
+  numbering: Numbering,
   coverage: Coverage?,  // None if no years were given.
   mistakes: Mistakes = Mistakes(),
   answers: Int = 0,
@@ -28,10 +29,8 @@ spec fn is_for(answer: Answer, date: Date) -> Bool {
   (answer.date.year, answer.date.month, answer.date.day) == (date.year, date.month, date.day)
 }
 
-pub spec fn is_right(answer: Answer, zero: Int) -> Bool {
-  any date: Date {
-    is_for(answer, date) and answer.count == count_of(date) - zero
-  }
+pub spec fn is_right(answer: Answer, numbering: Numbering) -> Bool {
+  any date: Date { is_for(answer, date) and numbering.gives(date, answer.count) }
 }
 
 spec fn Verifier.needs(self, date: Date) -> Bool {
@@ -43,8 +42,9 @@ spec fn Verifier.has(self, date: Date) -> Bool {
 }
 
 fn Verifier.judge(edit self, answer: Answer) {
-  claim @zero == old @zero and (@coverage is none) == (old @coverage is none)
-  claim @mistakes.is_empty() == ((old @mistakes).is_empty() and is_right(answer, @zero))
+  proved require @numbering.covers(answer.date)
+  claim @numbering == old @numbering and (@coverage is none) == (old @coverage is none)
+  claim @mistakes.is_empty() == ((old @mistakes).is_empty() and is_right(answer, @numbering))
   claim every date: Date { @needs(date) == (old self).needs(date) }
   claim every date: Date {
     if @has(date) { (old self).has(date) or is_for(answer, date) }
@@ -59,7 +59,7 @@ fn Verifier.judge(edit self, answer: Answer) {
 
   day = eras.to_days(date)
   if edit @coverage is some(coverage) { coverage.add(day) }
-  error = answer.count - (day - @zero)
+  error = answer.count - (day - @numbering.zero())
   if error != 0 {
     @wrong += 1
     @mistakes.add_wrong_count(day, error)
@@ -94,13 +94,13 @@ fn Verdict.summary(self) -> Text {
   "{totals} Missing dates: {missing.with_commas()}."
 }
 
-pub fn verify(years: Years?, zero: DayCount) {
+pub fn verify(years: Years?, numbering: Numbering) {
   // It only succeeds once the input has ended, and if each line was read as a right answer.
   claim if succeeds { last Lines.next returned none }
   claim after Lines.next(_) returned some(line) { parse_answer(line) called }
   claim if succeeds { parse_answer never failed _ and Lines.next never failed _ }
   claim if succeeds {
-    every parse_answer(_) returned answer { is_right(answer, zero) }
+    every parse_answer(_) returned answer { is_right(answer, numbering) }
   }
 
   // And then no date in the given years was left out.
@@ -114,17 +114,17 @@ pub fn verify(years: Years?, zero: DayCount) {
 
   // If no years are given, right answers are never rejected.
   claim if fails Rejected and years is none {
-    any parse_answer(_) returned answer { not is_right(answer, zero) }
+    any parse_answer(_) returned answer { not is_right(answer, numbering) }
   }
 
-  var verifier = Verifier { zero, coverage: years.map(given => Coverage(given)) }
+  var verifier = Verifier { numbering, coverage: years.map(given => Coverage(given)) }
   var lines = Lines()
   while lines.next() is some(line) {
-    invariant verifier.zero == zero and (verifier.coverage is none) == (years is none)
+    invariant verifier.numbering == numbering and (verifier.coverage is none) == (years is none)
     invariant if verifier.mistakes.is_empty() {
-      every parse_answer(_) returned answer { is_right(answer, zero) }
+      every parse_answer(_) returned answer { is_right(answer, numbering) }
     } else {
-      any parse_answer(_) returned answer { not is_right(answer, zero) }
+      any parse_answer(_) returned answer { not is_right(answer, numbering) }
     }
 
     invariant every date: Date {
@@ -138,6 +138,7 @@ pub fn verify(years: Years?, zero: DayCount) {
     }
 
     answer = parse_answer(line) catch problem { fail lines.error(problem) }
+    if not numbering.covers(answer.date) { fail lines.error(numbering.out_of_range()) }
     verifier.judge(answer)
   }
 

@@ -1,0 +1,54 @@
+// How `convert` and `verify` number the days, and which dates have a number.
+import ./calendar { Date, DayCount }
+import ./check { Years }
+import ./counting { count_of }
+import ./eras
+import ./notation { Problem, WrittenDate }
+
+pub type Numbering = from(zero: DayCount) | spreadsheet
+
+// Excel has 1 for 1900-01-01, but then counts a 1900-02-29. So it's only from the March after that
+// its numbers are the days since this one.
+const spreadsheet_zero = eras.to_days(Date(1899, 12, 30))
+
+// The day that counts are measured from.
+pub fn Numbering.zero(self) -> DayCount {
+  match self {
+    :from(zero) => zero
+    :spreadsheet => spreadsheet_zero
+  }
+}
+
+// This goes by the year and the month, so that it also places a date that doesn't exist.
+pub fn Numbering.covers(self, date: WrittenDate) -> Bool {
+  match self {
+    :from(_) => true
+    :spreadsheet => (date.year, date.month) >= (1900, 3) and date.year <= 9999
+  }
+}
+
+pub fn Numbering.covers_years(self, years: Years) -> Bool {
+  @covers(WrittenDate.of(Date(years.first, 1, 1)))
+    and @covers(WrittenDate.of(Date(years.last, 12, 31)))
+}
+
+// What's wrong with a date or a count that isn't covered.
+pub fn Numbering.out_of_range(self) -> Problem {
+  match self {
+    :from(_) => :beyond_limits
+    :spreadsheet => :beyond_spreadsheet
+  }
+}
+
+// Whether this is the date's count. For a spreadsheet, it counts as Excel does, and not as the code
+// above does.
+pub spec fn Numbering.gives(self, date: Date, count: Int) -> Bool {
+  match self {
+    :from(zero) => count == count_of(date) - zero
+    :spreadsheet => {
+      false_leap_days = if date.year == 1900 and date.month <= 2 { 0 } else { 1 }
+      1900 <= date.year <= 9999
+        and count == 1 + count_of(date) - count_of(Date(1900, 1, 1)) + false_leap_days
+    }
+  }
+}
