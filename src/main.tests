@@ -11,7 +11,7 @@ import ./faults { FaultyMethods, wrong_count, wrong_date }
 import ./methods { Method }
 import ./packed { batch_of }
 import ./samples { Direction, Mode, Output, Range, Sample, samples_of }
-import ./verify_model { Reply, max_error, slots }
+import ./verify_model { Reply, World, max_error }
 
 fn with_tool(scene: fn()) { scenarios.run(main, autostart: false, scene) }
 
@@ -715,11 +715,13 @@ type ModelYear = Int where -1 <= it <= 1
 data Series { start: u16, length: u8, step: Step, error: Error, has_unreal_dates: Bool }
 
 test "verify agrees with a slow model" (
+  world: World,
   first: Series,
   others: List<Series>,
   years: (ModelYear, ModelYear)?,
   starts_right: Bool,
 ) with scenarios {
+  slots = world.slots()
   var replies = List<Reply>()
   for slot in 0..slots.size {
     if starts_right and slots[slot].count is not none { replies.push(Reply { slot, error: 0 }) }
@@ -734,12 +736,13 @@ test "verify agrees with a slow model" (
     }
   }
 
-  given: (Int, Int)? = years.map(((a, b)) => (Int(min(a, b)), Int(max(a, b))))
+  given: (Int, Int)? =
+    years.map(((a, b)) => (world.leap_year + min(a, b), world.leap_year + max(a, b)))
   operands = if given is some((from, to)) { "{from} {to}" } else { "" }
-  lines = replies.map(reply => reply.line()).join("")
-  (exit_code, stdout) = verify_model.verdict(replies, given)
+  lines = replies.map(reply => reply.line(slots)).join("")
+  (exit_code, stdout) = verify_model.verdict(slots, replies, given)
   with_tool(() => {
-    expect run_command("verify {operands} --day-zero 0000-01-01", input: lines)
+    expect run_command("verify {operands} {world.option}", input: lines)
       == CommandResult { exit_code, stdout }
   })
 }

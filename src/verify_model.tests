@@ -1,16 +1,20 @@
 // A slow, plain `verify`, written from the ticket's words. It shares no code with the real one.
-// Its world is the years -1 to 1, and day zero is 0000-01-01.
+
+// A leap year and the years beside it, and the option that gives its January 1 this count.
+pub table World | leap_year: Int | new_year_count: Int | option: Str {
+  year_zero     | 0              | 0                   | "--day-zero 0000-01-01"
+  spreadsheet   | 2000           | 36_526              | "--spreadsheet"
+}
 
 // A date that may not exist. A real one has its right count.
 pub data Slot { text: Text, year: Int, count: Int? }
 
 // Every date from month 00 to 13 and day 00 to 32, in the order that findings go in.
-pub const slots = all_slots()
-
-fn all_slots() -> List<Slot> {
-  var all = List<Slot>(), next_count = -365
-  for (year, year_text) in [(-1, "-0001"), (0, "0000"), (1, "0001")] {
-    february = if year == 0 { 29 } else { 28 }
+pub fn World.slots(self) -> List<Slot> {
+  var all = List<Slot>(), next_count = @new_year_count - 365
+  for year in @leap_year - 1..=@leap_year + 1 {
+    year_text = if year == -1 { "-0001" } else { year.zero_pad(4) }
+    february = if year == @leap_year { 29 } else { 28 }
     for month, length in [0, 31, february, 31, 30, 31, 30, 31, 31, 30, 31, 30, 31, 0] {
       for day in 0..=32 {
         text = "{year_text}-{month.zero_pad(2)}-{day.zero_pad(2)}"
@@ -29,12 +33,12 @@ pub const max_error = 2
 // An answer for a slot, which is off by this much.
 pub data Reply { slot: Int, error: Int }
 
-pub fn Reply.line(self) -> Text {
+pub fn Reply.line(self, slots: [Slot]) -> Text {
   "{slots[@slot].text} {(slots[@slot].count else 0) + @error}\n"
 }
 
 // If a longest stretch of real dates that are all marked starts at this slot, returns its dates.
-fn stretch_from(start: Int, is_marked: fn(Int) -> Bool) -> Text? {
+fn stretch_from(slots: [Slot], start: Int, is_marked: fn(Int) -> Bool) -> Text? {
   if not is_marked(start) { return none }
   previous = slots[..start].find_last_where(slot => slot.count is not none)
   if previous is some(at) and is_marked(at) { return none }
@@ -50,7 +54,7 @@ fn stretch_from(start: Int, is_marked: fn(Int) -> Bool) -> Text? {
 }
 
 // Returns the exit code and the output, for at least one reply.
-pub fn verdict(replies: [Reply], years: (Int, Int)?) -> (Int, Text) {
+pub fn verdict(slots: [Slot], replies: [Reply], years: (Int, Int)?) -> (Int, Text) {
   var errors = List.filled(slots.size, List<Int>())
   for reply in replies { errors[reply.slot].push(reply.error) }
   is_missing = List.filled_by(slots.size, at => {
@@ -68,12 +72,12 @@ pub fn verdict(replies: [Reply], years: (Int, Int)?) -> (Int, Text) {
     }
 
     for error in -max_error..=max_error {
-      if error != 0 and stretch_from(at, other => errors[other].has(error)) is some(dates) {
+      if error != 0 and stretch_from(slots, at, other => errors[other].has(error)) is some(dates) {
         lines.push("{dates}: {error.abs()} too {if error < 0 { "low" } else { "high" }}")
       }
     }
 
-    if stretch_from(at, other => is_missing[other]) is some(dates) {
+    if stretch_from(slots, at, other => is_missing[other]) is some(dates) {
       lines.push("{dates}: missing")
     }
   }
