@@ -9,12 +9,18 @@ import ./verify
 pub fn converted(line: [u8], numbering: Numbering) -> Text fails Problem {
   // The result reads back as a right answer, for the count or the date that was given.
   claim if succeeds { verify.is_right(parse_answer(result), numbering) }
+  claim if succeeds { numbering.covers(parse_answer(result).date) }
   claim if succeeds {
     if parse_count(line) is some(count) {
       parse_answer(result).count == count
     } else {
       parse_answer(result).date == parse_date(line)
     }
+  }
+
+  // Each of a spreadsheet's numbers from 1900-03-01 on is converted, and no other count is.
+  claim if numbering is :spreadsheet and parse_count(line) is some(count) {
+    succeeds == (61 <= count <= 2_958_465)
   }
 
   if parse_count(line) is some(count) {
@@ -31,7 +37,9 @@ pub fn converted(line: [u8], numbering: Numbering) -> Text fails Problem {
 }
 
 pub fn convert(numbering: Numbering) {
-  claim before Console.print(text) { verify.is_right(parse_answer(text), numbering) }
+  claim before Console.print(text) {
+    verify.is_right(parse_answer(text), numbering) and numbering.covers(parse_answer(text).date)
+  }
 
   var lines = input.Lines()
   while lines.next() is some(line) {

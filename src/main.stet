@@ -144,6 +144,11 @@ fn perform(command: Command) {
     any check.check(years) returned _ { years.first == first and years.last == last }
   }
 
+  // Lines are converted with the numbering that was asked for.
+  claim before convert.convert(numbering) {
+    command is :convert(counting) and Counting.numbering(counting) returned (numbering)
+  }
+
   // Answers are judged with the numbering and the years that were asked for.
   claim if succeeds and command is :verify(first, last, counting) {
     any verify.verify(years, numbering) returned _ {

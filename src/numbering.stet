@@ -52,3 +52,27 @@ pub spec fn Numbering.gives(self, date: Date, count: Int) -> Bool {
     }
   }
 }
+
+pub proof fn spreadsheet_has_excels_numbers() {
+  claim Numbering.spreadsheet.gives(Date(1900, 1, 1), 1)
+  claim Numbering.spreadsheet.gives(Date(2024, 2, 29), 45_351)
+  claim Numbering.spreadsheet.gives(Date(9999, 12, 31), 2_958_465)
+}
+
+// The dates that are covered are Excel's, from just after its false leap day.
+pub proof fn spreadsheet_covers_61_to_the_last(date: Date) {
+  claim Numbering.spreadsheet.covers(WrittenDate.of(date))
+    == any count in 61..=2_958_465 { Numbering.spreadsheet.gives(date, count) }
+
+  spec count_given = count_of(date) - spreadsheet_zero
+  prove if Numbering.spreadsheet.covers(WrittenDate.of(date)) {
+    61 <= count_given <= 2_958_465 and Numbering.spreadsheet.gives(date, count_given)
+  }
+}
+
+// Subtracting two counts gives the true number of days between their dates.
+pub proof fn no_day_is_gained_or_lost(numbering: Numbering, a: Date, b: Date, m: Int, n: Int) {
+  require numbering.covers(WrittenDate.of(a)), numbering.gives(a, m)
+  require numbering.covers(WrittenDate.of(b)), numbering.gives(b, n)
+  claim n - m == count_of(b) - count_of(a)
+}

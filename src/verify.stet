@@ -112,6 +112,11 @@ pub fn verify(years: Years?, numbering: Numbering) {
     }
   }
 
+  // It gives no verdict after a date that isn't covered.
+  claim if fails Rejected or succeeds {
+    every parse_answer(_) returned answer { numbering.covers(answer.date) }
+  }
+
   // If no years are given, right answers are never rejected.
   claim if fails Rejected and years is none {
     any parse_answer(_) returned answer { not is_right(answer, numbering) }
@@ -121,6 +126,7 @@ pub fn verify(years: Years?, numbering: Numbering) {
   var lines = Lines()
   while lines.next() is some(line) {
     invariant verifier.numbering == numbering and (verifier.coverage is none) == (years is none)
+    invariant every parse_answer(_) returned answer { numbering.covers(answer.date) }
     invariant if verifier.mistakes.is_empty() {
       every parse_answer(_) returned answer { is_right(answer, numbering) }
     } else {
