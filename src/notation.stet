@@ -78,6 +78,19 @@ pub fn parse_answer(line: [u8]) -> Answer fails Problem {
   Answer { date: parse_date(line[..date_end]), count }
 }
 
+// Reads an answer that has a comma or blanks, and not both. It's only here for its claim.
+pub fn parse_strict_answer(line: [u8]) -> Answer fails Problem {
+  // Allowing both changes no answer that could be read without that.
+  claim if succeeds {
+    not (parse_answer(line) fails _) and parse_answer(line) == result
+  }
+
+  date_end = line.find_in(separators) else fail Problem.unreadable
+  count_start = if line[date_end] == ',' { date_end + 1 } else { line.skip(date_end, blanks) }
+  count = parse_count(line[count_start..]) else fail Problem.unreadable
+  Answer { date: parse_date(line[..date_end]), count }
+}
+
 // The line that `convert` prints.
 pub fn answer_text(date: Date, count: Count) -> Text {
   claim parse_answer(result) == Answer { date: WrittenDate.of(date), count }
