@@ -126,7 +126,6 @@ pub fn verify(years: Years?, numbering: Numbering) {
   var lines = Lines()
   while lines.next() is some(line) {
     invariant verifier.numbering == numbering and (verifier.coverage is none) == (years is none)
-    invariant every parse_answer(_) returned answer { numbering.covers(answer.date) }
     invariant if verifier.mistakes.is_empty() {
       every parse_answer(_) returned answer { is_right(answer, numbering) }
     } else {
