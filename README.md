@@ -120,6 +120,24 @@ Since a later answer could fill a gap or join two stretches, `verify` has to rem
 given years and each stretch of wrong answers. Ten million shuffled wrong answers take it 3 seconds and
 630 MB.
 
+## Counting as a spreadsheet does
+With `--spreadsheet`, every count that `convert` or `verify` reads or prints is Excel's day number.
+
+    $ printf '2024-02-29\n25569\n' | out/datebench convert --spreadsheet
+    2024-02-29 45351
+    1970-01-01 25569
+
+**It covers 1900-03-01 to 9999-12-31, which are 61 to 2958465.** January and February 1900 are left
+out. Excel gives 60 to 1900-02-29, a date that never was, and spreadsheets disagree about the days
+before it. A workbook that uses the 1904 date system needs `--day-zero 1904-01-01` instead.
+
+- `convert` stops at a date or a count that isn't covered, with exit 2 and the line's number. It still
+  prints the earlier lines' results.
+- `verify` stops at a date that isn't covered, with exit 2 and the line's number. Beside a covered
+  date, a count such as 0 is just a wrong answer.
+- `verify FIRST LAST` exits with 2 unless both years are from 1901 to 9999.
+- Giving `--day-zero` too exits with 2.
+
 ## What's proved
 These hold for all three methods, and every date in the years -2,147,483,648 to 2,147,483,647.
 [src/rules.stet](src/rules.stet) states the first four.
@@ -160,13 +178,21 @@ These are proved of the tool around them. Each says where its proof stops.
   written is every run that was read from it, and then the new one. Replacing the file safely is
   left to the standard library, and is only tested here.
 - **`verify`** exits with 0 only if each line was read as a real date with its right count, from the
-  day zero that you gave, and every date in the given years was among them. If no years are given, it
-  never exits with 1 for right answers. Splitting the input into lines, which spellings are read and
-  as what, that right answers pass when years are given, and the findings and totals that it prints are
-  only tested. Those findings and totals are compared with [a slow model's](src/verify_model.tests).
-- **`convert`** only prints lines that `verify` reads as right answers, with the same day zero. A line
-  is converted to one that has the same date or count. Splitting the input into lines, that each is
-  printed once and in order, that no good line is refused, and passing on your day zero are only tested.
+  day zero that you gave or as a spreadsheet counts, and every date in the given years was among them.
+  If no years are given, it never exits with 1 for right answers. Splitting the input into lines, which
+  spellings are read and as what, that right answers pass when years are given, and the findings and
+  totals that it prints are only tested. Those findings and totals are compared with
+  [a slow model's](src/verify_model.tests).
+- **`convert`** only prints lines that `verify` reads as right answers, with the same day zero or
+  `--spreadsheet`. A line is converted to one that has the same date or count. Splitting the input into
+  lines, that each is printed once and in order, and that no good line is refused are only tested.
+- **With `--spreadsheet`,** `convert` only prints a line, and `verify` only exits with 0, if each date
+  is covered and has Excel's number. That's [defined](src/numbering.stet) by counting from 1 for
+  1900-01-01, with Excel's false leap day. The covered dates are just those from 61 to 2958465, and
+  each of those numbers converts. That no covered date is refused, and that years which aren't wholly
+  covered are, are only tested. [A script](test/spreadsheet.sh) tries every covered date.
+- **Blanks beside a comma** change no answer that could be read without allowing them. That ignoring a
+  byte-order mark changes nothing else is only tested.
 
 ## What's only tested
 Besides what's named above:
