@@ -115,10 +115,11 @@ It prints the first 20 findings by date, and counts the rest. It exits with 0 if
 else with 1. An unreadable line, a year beyond the limits or an input with no answers gives exit 2, and
 nothing on standard output.
 
-Ten million lines take `convert` under 2 seconds and `verify` about 1, in under 3 MB, in any years.
-Since a later answer could fill a gap or join two stretches, `verify` has to remember each gap in the
-given years and each stretch of wrong answers. Ten million shuffled wrong answers take it 3 seconds and
-630 MB.
+Ten million lines take `convert` under 2 seconds and `verify` about 1, in any years. Both stay under
+3 MB, as long as `verify`'s answers are right and in date order, and leave no gaps. It has to remember
+each gap in the given years and each stretch of wrong answers, and in any other order it may remember
+every answer. Ten million right answers take it 160 MB if they come backward and years are given. Ten
+million shuffled wrong ones take 3 seconds and 630 MB.
 
 ## Counting as a spreadsheet does
 With `--spreadsheet`, every count that `convert` or `verify` reads or prints is Excel's day number.
@@ -151,55 +152,59 @@ These hold for all three methods, and every date in the years -2,147,483,648 to 
 Each method's batches give those same answers too, for every date and count that can be packed, in
 any order. They also finish and never crash.
 
-These are proved of the tool around them. Each says where its proof stops.
-- **The check** passes only if each method was asked about every date in the years that you gave, in
-  both directions, and wrote the right answer. It counts those dates rightly too. This doesn't rely
-  on the methods' being right: it holds whatever they answer, as long as the same question gets the
-  same answer. That right answers do pass, and that the count is the one printed, are only tested.
+The rules below are proved of the tool around the methods. Three jobs that they rely on are only tested:
+- Reading the command line, and passing on its `--time`, `--only` and `--save`.
+- Reading the input: splitting it into lines, dropping spare blanks, leading zeros and a byte-order
+  mark, and taking what's left as the date or count that you meant. The proofs start from what was read.
+- Accepting good commands, good lines and right answers. The proofs are mostly about what can't pass.
+
+**Checking and timing.** The next two rules hold even for a wrong method, as long as it always gives the
+same answer to the same question.
+- **The check** passes only if each method gave the right answer for every date in the years that you
+  gave, in both directions. It counts those dates rightly too. Printing that count is only tested.
 - **What's timed** has been checked. A method is only timed on dates for which the same call gave
-  the right answers, in both directions, in batches and one at a time. This too holds whatever the
-  methods answer, as long as the same question gets the same answer. That right answers do pass, and
-  that an answer which was never written doesn't, are only tested.
-- **A wrong answer** that either check finds makes the tool exit with 1, and nothing else does but
-  `verify`'s findings. Nothing is timed or saved until both have passed. It exits with 0 only if the
-  command ran to its end, or it printed help. Which wrong answer is reported, and that a good command
-  isn't refused, are only tested.
-- **A method's name** runs that method's conversions, and not another's, when it's checked and when
-  it's timed. A case in batches runs the batch code, and one that's one at a time converts each date by
-  its own call. The timed walk sets out from 1970, and extra/timing is given the `--time` that you
-  asked for. Which dates it's timed on, how long that really takes, dividing to get the time for one
-  date, and showing and saving that time under the right name and heading are only tested.
-- **A winner** is named just when it has a lower time than both of the others, and extra/timing calls
-  it faster than both. That this means over 5% faster, and not by chance, is only tested.
-- **A later build** is judged faster just when its time is lower and extra/timing calls it faster, and
-  likewise for slower. Choosing the runs to compare, their best and spread, and printing the verdict
-  are only tested.
+  the right answers, in both directions, in batches and one at a time. That this catches an answer
+  which was never written is only tested.
+- **A wrong answer** that either check finds makes the tool exit with 1, and nothing is timed or saved
+  until both have passed. Nothing else gives exit 1, except `verify`'s findings. Exit 0 means that the
+  command ran to its end, or printed help. Which wrong answer is reported is only tested.
+- **A method's name** runs that method and no other, when it's checked and when it's timed. A time in
+  batches comes from the batch code, and the other kind comes from one call for each date.
+  These aren't proved: which dates are timed and for how long, that the walk really sets out from 1970,
+  dividing to get the time for one date, and showing and saving it under the right name and heading.
+- **A winner** is named exactly when it has a lower time than both of the others, and the timing
+  library, extra/timing, calls it faster than both. That this means over 5% faster, and not by chance,
+  is only tested.
+- **A later build** is judged faster exactly when its time is lower and extra/timing calls it faster,
+  and likewise for slower. Which report is the later one, which runs are compared, their best and
+  spread, and printing the verdict are only tested.
 - **Saving** changes only the file that you named, and only if that's missing or is a report. What's
   written is every run that was read from it, and then the new one. Replacing the file safely is
   left to the standard library, and is only tested here.
-- **`verify`** exits with 0 only if each line was read as a real date with its right count, from the
-  day zero that you gave or as a spreadsheet counts, and every date in the given years was among them.
-  If no years are given, it never exits with 1 for right answers. Splitting the input into lines, which
-  spellings are read and as what, that right answers pass when years are given, and the findings and
-  totals that it prints are only tested. Those findings and totals are compared with
+
+**Converting and verifying.**
+- **`verify`** exits with 0 only if each line was read as a real date with its right count, and every
+  date in the given years was among them. The right count follows your `--day-zero` or `--spreadsheet`.
+  If no years are given, it never exits with 1 for right answers. Refusing an input with no answers is
+  only tested. So are the findings and totals, which are compared with
   [a slow model's](src/verify_model.tests).
 - **`convert`** only prints lines that `verify` reads as right answers, with the same day zero or
-  `--spreadsheet`. A line is converted to one that has the same date or count. Splitting the input into
-  lines, that each is printed once and in order, and that no good line is refused are only tested.
-- **With `--spreadsheet`,** `convert` only prints a line, and `verify` only exits with 0, if each date
-  is covered and has Excel's number. That's [defined](src/numbering.stet) by counting from 1 for
-  1900-01-01, with Excel's false leap day. The covered dates are just those from 61 to 2958465, and
-  each of those numbers converts. That no covered date is refused, and that years which aren't wholly
-  covered are, are only tested. [A script](test/spreadsheet.sh) tries every covered date.
-- **Blanks beside a comma** change no answer that could be read without allowing them. That ignoring a
-  byte-order mark changes nothing else is only tested.
+  `--spreadsheet`. Each result has the date or count that was read. That each is printed once, and in
+  order, is only tested.
+- **With `--spreadsheet`,** `convert` only prints covered dates with Excel's numbers, and `verify` only
+  exits with 0 for those. Excel's number is [defined](src/numbering.stet) by counting from 1 for
+  1900-01-01, with its false leap day. The covered dates are exactly those numbered 61 to 2958465, and
+  each of those numbers converts to its date. That each covered date is accepted is only tested, by
+  [a script](test/spreadsheet.sh) that tries them all. Refusing years outside 1901 to 9999 is only
+  tested too.
+- **Allowing blanks beside a comma** doesn't change how an answer without them is read.
 
 ## What's only tested
 Besides what's named above:
 - That a save keeps the earlier runs with two runs at once, a kill or a power cut.
 - That a path with no folder to save in is refused before the check.
 - That the walk's time grows with the distance from 1970.
-- Reading the command line, the exit code 2, and the wording and layout of all that's printed.
+- The exit code 2, and the wording and layout of all that's printed.
 - That the check, the timing, `convert`, `verify` and the printing don't crash. Their indexes and sums
   are checked as the tool runs, and one that failed would stop it with 101.
 - That `convert` and `verify` get through ten million lines. Their speed and memory were measured by hand.
