@@ -1,5 +1,44 @@
 # Reviews
 
+## 2027-01-07, of df2e5af: no bug found
+This is a second review of the same code, and it looks where the one below didn't.
+
+### What I tried, on the built tool
+- **The command line:** odd and repeated options, numbers in other notations, a negative `--day-zero`,
+  odd file names, and `--time` from 1us up to values that are too large.
+- **Standard input and output:** closed, a folder, non-blocking, a terminal that ends or hangs up, and
+  signals. Also `convert` asked one line at a time, and fed its own output. No read error passed for the
+  end of the input.
+- **`compare`** on 5,000 drawn pairs of reports with zero, negative, huge and NaN times, repeated names
+  and no runs. It never crashed. **A save** that hit a limit on file size left the report as it was.
+- **The times and winners,** in some 500 runs with different `--time`, on a quiet core and a shared one.
+  One build against itself, in turn and with the same options, had no clear change in 180 comparisons.
+- **`stet release`,** as README.md gives it, and both scripts in slow/. I ran that build's `check` and
+  `run` under valgrind, which hides AVX-512, and its `check` on one core and with little memory.
+- **`verify`** on ten million repeated, constant or impossible answers, which took about 3 seconds at
+  most. Also README.md's recipe with code that swaps day and month, wraps around, or skips a line.
+
+### For the owner to decide
+None of these counts as a bug, since each follows README.md or NOTES.md, or is a true measurement.
+1. **`compare` can call a build slower than itself if `--time` differs, even with runs made in turn.**
+   I made six runs with the default and six with README.md's `--time 50ms`, and did that twice. Both
+   times `-9999 to 9999, days to date, walk, one at a time` was clearly slower, by 1.12x and 1.16x. With
+   `--time 1ms`, 9 of the 36 cases were, by up to 1.37x. With `--only medium`, 5ms showed it and 50ms
+   didn't. A report doesn't hold its `--time`, and README.md doesn't say to keep it the same.
+2. **The walk's smaller sample flatters it.** In the medium range, one at a time, it's shown at 72 ns to
+   days and 84 ns to dates. In a scratch copy that gave it the other methods' 16,384 dates in place of
+   its 1,024, it took 87 ns and 109 ns. No winner changes, but those two times are about a fifth too low.
+3. **A very short `--time` names winners that a full run doesn't.** In batches, from days to dates,
+   tables and eras tie at 0.43 ns. With `--time 1us`, eras won that row of the wide range in 20 of 40
+   runs. On a core shared with a busy loop, `--time 50ms` was enough: eras won the medium range from
+   dates to days, one at a time, in 4 of 12 runs. On a quiet core, tables has the lower time there.
+4. **An answer that wrapped around in 64 bits stops `verify`.** `1969-12-31 18446744073709551615` is what
+   unsigned code gives for -1. It has over 18 digits, so it gets `it can't be read` and exit 2, and no
+   finding is shown for any line. The same mistake in 32 bits is reported as `4,294,967,296 too high`.
+5. **Saving a new build into an old build's report can hide a change.** Six runs of a slower build were
+   `1.31x slower`. A report with four runs of the old build and then two of that one gave `not clear`,
+   with no warning. NOTES.md says that nothing checks this.
+
 ## 2027-01-07, of a19ea96: no bug found
 
 ### What I tried, on the built tool
