@@ -252,23 +252,30 @@ test "compare sets the later build against the earlier one" with scenarios {
   })
 }
 
-// A saved run, with a time for each of these. They're the ends of the small range's names.
-fn run_json(times: [(Str, F64)]) -> Text {
+// A saved run, with a time for each of these cases. An older run has no time_ns.
+fn timed_run_json(time_ns: Int?, times: [(Str, F64)]) -> Text {
   cases = times.map(((name, ns)) => {
-    `{"name":"1970 to 2069, date to days, `
-      + name
-      + `","ns":[`
-      + "{ns}"
-      + `],"floor":0,"amount":0,"unit":""}`
+    `{"name":"` + name + `","ns":[` + "{ns}" + `],"floor":0,"amount":0,"unit":""}`
   })
 
-  `{"cases":[` + cases.join(",") + "]}"
+  time = time_ns.map(ns => `,"time_ns":` + "{ns}") else ""
+  `{"cases":[` + cases.join(",") + "]" + time + "}"
+}
+
+// An older run, with a time for each of these. They're the ends of the small range's names.
+fn run_json(times: [(Str, F64)]) -> Text {
+  names = times.map(((end, _)) => "1970 to 2069, date to days, {end}")
+  timed_run_json(none, List.filled_by(times.size, i => (names[i][..], times[i].1)))
+}
+
+fn comparison_of(earlier_runs: [Text], later_runs: [Text]) -> CommandResult {
+  write_file("old.json", `{"runs":[` + earlier_runs.join(",") + "]}")
+  write_file("new.json", `{"runs":[` + later_runs.join(",") + "]}")
+  run_command("compare old.json new.json")
 }
 
 fn expect_comparison(earlier_runs: [Text], later_runs: [Text], stdout: Str) {
-  write_file("old.json", `{"runs":[` + earlier_runs.join(",") + "]}")
-  write_file("new.json", `{"runs":[` + later_runs.join(",") + "]}")
-  expect run_command("compare old.json new.json") == CommandResult { stdout }
+  expect comparison_of(earlier_runs, later_runs) == CommandResult { stdout }
 }
 
 test "compare shows a time under 1 ns with three decimals" with scenarios {
@@ -323,6 +330,58 @@ test "a time is only compared with one in the same mode" with scenarios {
                                                            time      best  spread  runs  since the earlier build
       1970 to 2069, date to days, eras                 0.250 ns  0.250 ns    0.0%     6  2.00x faster, was 0.500 ns
       1970 to 2069, date to days, eras, one at a time   3.00 ns   3.00 ns    0.0%     6  1.50x slower, was 2.00 ns
+
+      """)
+  })
+}
+
+test "a build isn't judged against itself with another --time" with scenarios {
+  with_tool(() => {
+    expect run_command("run 0 0 --only small --save old.json").exit_code == 0
+    expect run_command("run 0 0 --only small --save new.json --time 50ms").exit_code == 0
+    expect run_command("compare old.json new.json").stdout.count("(timed differently)") == 12
+  })
+}
+
+const small_eras = "1970 to 2069, date to days, eras"
+const medium_walk = "-9999 to 9999, days to date, walk"
+const wide_eras = "-1000000 to 1000000, date to days, eras"
+const full_time = 500_000_000
+const short_time = 50_000_000
+
+test "a case is only judged if the runs that are compared had the same --time" with scenarios {
+  with_tool(() => {
+    earlier = [timed_run_json(short_time, [(small_eras, 9.0)])]
+      + List.filled(6, timed_run_json(full_time, [(small_eras, 2.0), (medium_walk, 80.0)]))
+      + List.filled(5, timed_run_json(full_time, [(wide_eras, 4.0)]))
+      + [timed_run_json(short_time, [(wide_eras, 4.0)])]
+    later = List.filled(6, timed_run_json(full_time, [(small_eras, 1.0)]))
+      + List.filled(6, timed_run_json(short_time, [(medium_walk, 100.0)]))
+      + List.filled(5, timed_run_json(full_time, [(wide_eras, 2.0)]))
+      + [timed_run_json(short_time, [(wide_eras, 2.0)])]
+    expect_comparison(earlier, later, """
+      Time per date, from the latest runs of each build (18 saved of the later one, 13 of the earlier):
+                                                    time       best  spread  runs  since the earlier build
+      1970 to 2069, date to days, eras           1.00 ns    1.00 ns    0.0%     6  2.00x faster, was 2.00 ns
+      -9999 to 9999, days to date, walk        100.00 ns  100.00 ns    0.0%     6  not clear (timed differently), was 80.00 ns
+      -1000000 to 1000000, date to days, eras    2.00 ns    2.00 ns    0.0%     6  not clear (timed differently), was 4.00 ns
+
+      """)
+  })
+}
+
+test "an older run is judged against another, but not against a new one" with scenarios {
+  with_tool(() => {
+    singly = "{small_eras}, one at a time"
+    earlier = List.filled(6, timed_run_json(none, [(small_eras, 3.0), (medium_walk, 80.0)]))
+    later = List.filled(6, timed_run_json(none, [(medium_walk, 100.0)]))
+      + List.filled(6, timed_run_json(full_time, [(small_eras, 0.3), (singly, 3.0)]))
+    expect_comparison(earlier, later, """
+      Time per date, from the latest runs of each build (12 saved of the later one, 6 of the earlier):
+                                                            time       best  spread  runs  since the earlier build
+      -9999 to 9999, days to date, walk                100.00 ns  100.00 ns    0.0%     6  1.25x slower, was 80.00 ns
+      1970 to 2069, date to days, eras                  0.300 ns   0.300 ns    0.0%     6  not clear (timed differently), was 3.00 ns
+      1970 to 2069, date to days, eras, one at a time    3.00 ns    3.00 ns    0.0%     6  new
 
       """)
   })
