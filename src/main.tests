@@ -114,6 +114,21 @@ test "a run is added after those that were saved before" with scenarios {
   })
 }
 
+test "each new run is saved with its own --time, and an older one is given none" (extra_micros: u32)
+    with scenarios {
+  micros = 1000 + Int(extra_micros)
+  with Ask = QuickMethods {} {
+    with_tool(() => {
+      write_file("a.json", `{"runs":[` + earlier_run + "]}")
+      expect run_command("{quick_run} --time {micros}us").exit_code == 0
+      expect run_command(quick_run).exit_code == 0
+      saved = json.parse(read_file("a.json") else "")
+      expect List.filled_by(3, i => saved.at("runs").item(i).at("time_ns").opt_int())
+        == [none, 1000 * micros, 500_000_000]
+    })
+  }
+}
+
 test "after a wrong answer it exits with 1, and times and saves nothing" with scenarios {
   method = each(Method.all)
   with Ask = FaultyMethods { faults: [wrong_count(method, 59)] } {
@@ -384,6 +399,66 @@ test "an older run is judged against another, but not against a new one" with sc
       1970 to 2069, date to days, eras, one at a time    3.00 ns    3.00 ns    0.0%     6  new
 
       """)
+  })
+}
+
+// A few runs in a row, with the same cases and --time. The last two times are 1 ns apart.
+data Sitting { runs: FewRuns, has_eras: Bool, has_walk: Bool, time: SavedTime }
+type FewRuns = Int where 1 <= it <= 8
+
+table SavedTime | ns: Int? {
+  older         | none
+  short         | short_time
+  full          | full_time
+  just_over     | full_time + 1
+}
+
+fn Sitting.names(self) -> List<Str> {
+  var names = List<Str>()
+  if @has_eras { names.push(small_eras) }
+  if @has_walk { names.push(medium_walk) }
+  names
+}
+
+fn Sitting.saved(self, ns: F64) -> List<Text> {
+  List.filled(@runs, timed_run_json(@time.ns, @names().map(name => (name, ns))))
+}
+
+// The --time of each run that has this case, with the latest first.
+fn times_given(sittings: [Sitting], name: Str) -> List<SavedTime> {
+  sittings
+    .filter(sitting => sitting.names().has(name))
+    .flat_map(sitting => List.filled(sitting.runs, sitting.time))
+    .reversed()
+}
+
+test "a large, steady change is judged just when all of its compared runs had the same --time" (
+  earlier_before: List<Sitting>,
+  later_before: List<Sitting>,
+  latest: Sitting,
+) with scenarios {
+  // Both reports end alike, or few draws would be judged at all.
+  (earlier, later) = (earlier_before + [latest], later_before + [latest])
+  with_tool(() => {
+    result =
+      comparison_of(earlier.flat_map(one => one.saved(4.0)), later.flat_map(one => one.saved(2.0)))
+    expect result.exit_code == 0
+    for name in [small_eras, medium_walk] {
+      (before, after) = (times_given(earlier, name), times_given(later, name))
+      pairs = min(before.size, after.size)
+      if pairs == 0 { continue }
+      verdict: Str = if Set.of(before[..pairs] + after[..pairs]).size > 1 {
+        "not clear (timed differently)"
+      } else if pairs < 6 {
+        "not clear (2.00x faster)"
+      } else {
+        "2.00x faster"
+      }
+
+      expect result.stdout.lines().any(line => {
+        line.starts_with(name) and line.ends_with(" {pairs}  {verdict}, was 4.00 ns")
+      })
+    }
   })
 }
 
