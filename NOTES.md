@@ -38,6 +38,8 @@
     for that date.
 15. Without `--spreadsheet`, input that was readable before a byte-order mark and blanks beside a comma
     were allowed still gets the same answer.
+16. No change is called clear between runs that were saved with different `--time`s, or between an
+    older run, which has none, and a new one.
 
 ## Other rules
 - While checking the given years, the walk sets out from the start of each date's year, which it

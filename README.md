@@ -62,8 +62,16 @@ can keep adding to a baseline.
 In a comparison, "best" is the lowest of the compared runs' times, and "spread" is their interquartile
 range over their median. A case that's timed one at a time has `, one at a time` after its name.
 
-Older reports still open, and their times count as times in batches. Don't compare those from before
-the tuning that brought in batches: they hold times for single dates, under the batches' names.
+Keep `--time` the same, since it can shift the times. Each run is saved with its own, in nanoseconds, as
+`"time_ns":500000000`. Older runs still open, and have none. A case is only judged if all of its compared
+runs, in both reports, have the same `time_ns`, or all have none. Otherwise its row ends as in
+`not clear (timed differently), was 95.47 ns`. Builds from before `time_ns` can't open a report that has it.
+
+`compare` still doesn't notice:
+- Two builds in one report, which can hide a change.
+- Runs that weren't made in turn, or were made on different machines or under different loads.
+- Older runs that were timed differently from each other. Those from before the tuning that brought in
+  batches even hold times for single dates, under the batches' names, and count as times in batches.
 
 These commands exit with 1 if a method gave a wrong answer, and with 2 for a wrong command line or a
 report that can't be read or saved.
@@ -175,12 +183,13 @@ same answer to the same question.
 - **A winner** is named exactly when it has a lower time than both of the others, and the timing
   library, extra/timing, calls it faster than both. That this means over 5% faster, and not by chance,
   is only tested.
-- **A later build** is judged faster exactly when its time is lower and extra/timing calls it faster,
-  and likewise for slower. Which report is the later one, which runs are compared, their best and
-  spread, and printing the verdict are only tested.
+- **A later build** is judged faster exactly when the compared runs' `time_ns` are all the same, its
+  time is lower and extra/timing calls it faster, and likewise for slower. Which report is the later
+  one, which runs are compared, gathering their `time_ns`, their best and spread, and printing the
+  verdict are only tested.
 - **Saving** changes only the file that you named, and only if that's missing or is a report. What's
-  written is every run that was read from it, and then the new one. Replacing the file safely is
-  left to the standard library, and is only tested here.
+  written is every run that was read from it, and then the new one, with the `--time` that it was
+  given. Replacing the file safely is left to the standard library, and is only tested here.
 
 **Converting and verifying.**
 - **`verify`** exits with 0 only if each line was read as a real date with its right count, and every

@@ -109,11 +109,12 @@ fn check_all(years: Years, to_be_timed: [Sample]) {
 fn run(years: Years, options: Run) {
   claim before bench.measure(_, time) { time == options.time }
 
-  // What was measured is saved once, in the file that was named.
+  // What was measured is saved once, with its `--time`, in the file that was named.
   claim before reports.add_run(path, added) {
     path == options.save.path()
       and last bench.measure returned measured
-      and identical(added, measured)
+      and identical(added.cases, measured.cases)
+      and added.time_ns == 1000 * options.time.micros()
   }
 
   claim if succeeds {
@@ -129,7 +130,8 @@ fn run(years: Years, options: Run) {
     Console.print("\n" + results.table_text(report, ranges, mode).trim_end())
   }
 
-  count = reports.add_run(options.save.path(), report)
+  finished = reports.Run { cases: report.cases, time_ns: 1000 * options.time.micros() }
+  count = reports.add_run(options.save.path(), finished)
   Console.print("\nSaved as run {count} in {options.save.text()}.")
 }
 

@@ -4,8 +4,15 @@ import io
 import json { Json }
 import extra/timing
 
-// The times are in nanoseconds per date, and the oldest run is first.
-data Saved { runs: List<timing.Report> }
+pub data Run {
+  cases: List<timing.Case>,  // The times are in nanoseconds per date.
+  time_ns: Int? = none,      // The run's `--time`. Older runs have none.
+}
+
+pub Run is Json
+
+// The oldest run is first.
+data Saved { runs: List<Run> }
 
 Saved is Json { is_saved = true }
 
@@ -15,12 +22,12 @@ pub NotAReport is Shown {
   fn text(self) -> Text { "{@name} isn't a datebench report: {@cause}" }
 }
 
-fn decode(name: Str, contents: [u8]) -> List<timing.Report> {
+fn decode(name: Str, contents: [u8]) -> List<Run> {
   saved = json.decode_saved<Saved>(contents) catch cause { fail NotAReport { name, cause } }
   saved.runs
 }
 
-pub fn read_runs(path: Path) -> List<timing.Report> { decode("{path}", io.read(path)) }
+pub fn read_runs(path: Path) -> List<Run> { decode("{path}", io.read(path)) }
 
 // Fails if there's no folder to make this file in. A path that ends in a slash counts as the
 // folder. Opening it in this way needs no access to the folder's other files, as `io.stat` would.
@@ -46,7 +53,7 @@ pub fn check_destination(path: Path) {
 }
 
 // Takes what a file holds, which is none if it's missing, and returns it with one more run.
-fn with_run(name: Str, contents: [u8]?, run: timing.Report) -> Saved {
+fn with_run(name: Str, contents: [u8]?, run: Run) -> Saved {
   // Only a report is added to, and it keeps every run that it had.
   claim if succeeds and contents is some(saved) {
     json.decode_saved<Saved>(saved) succeeds
@@ -55,13 +62,13 @@ fn with_run(name: Str, contents: [u8]?, run: timing.Report) -> Saved {
 
   claim if contents is none { succeeds and identical(result.runs, [run]) }
 
-  var runs = if contents is some(saved) { decode(name, saved) } else { List<timing.Report>() }
+  var runs = if contents is some(saved) { decode(name, saved) } else { List<Run>() }
   runs.push(run)
   Saved { runs }
 }
 
 // Adds a run to the file, which is made if it's missing. Returns how many runs it then has.
-pub fn add_run(path: Path, run: timing.Report) -> Size {
+pub fn add_run(path: Path, run: Run) -> Size {
   claim never uses files except [io.update]
   claim before io.update(updated) { updated == path }
 

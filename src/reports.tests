@@ -3,10 +3,10 @@ import system { FakeDisk }
 
 with Fs, Disk, FileInfo, FileControl = FakeDisk.new()
 
-type FewRuns = List<timing.Report> where 1 <= it.size <= 4
+type FewRuns = List<Run> where 1 <= it.size <= 4
 
-fn one_run() -> timing.Report {
-  timing.Report { cases: [timing.Case { name: "a", samples_ns: [0.1, 1.0 / 3.0] }] }
+fn one_run() -> Run {
+  Run { cases: [timing.Case { name: "a", samples_ns: [0.1, 1.0 / 3.0] }], time_ns: 1_000_000 }
 }
 
 // A time may be NaN, which isn't equal to itself, so the runs are compared as they're written.

@@ -3,6 +3,7 @@ import unicode
 import extra/timing { Case, Comparison, Report }
 import ./bench { case_name }
 import ./methods { Method }
+import ./reports { Run }
 import ./samples { Direction, Mode, Range }
 
 // With fewer runs than this of either build, timing calls no change clear.
@@ -95,30 +96,68 @@ pub fn table_text(report: Report, ranges: [Range], mode: Mode) -> Text {
   "Time per date, {mode.title}:\n" + unicode.format_table([heading] + rows, alignments)
 }
 
-// One case's times in two builds. Each run's median counts as a round.
-data Change { earlier: Case, later: Case }
+// Each run's median counts as a round.
+fn merged(runs: [Run]) -> Report {
+  timing.merge_runs(runs.map(run => Report { cases: run.cases }))
+}
+
+// The runs that have this case, with just that case in each.
+fn runs_with(name: Str, runs: [Run]) -> List<Run> {
+  runs.flat_map(run => {
+    run.cases
+      .filter(case => case.name == name)
+      .map(case => Run { cases: [case], time_ns: run.time_ns })
+  })
+}
+
+// One case's times in two builds, and the `--time` of each run that they come from.
+data Change { earlier: Case, later: Case, times_ns: List<Int?> }
 
 // Runs are compared in pairs, which is only fair if they were made in turn. One report may also
-// hold older runs, so the pairs are counted from the end.
-fn Change.new(earlier: Case, later: Case) -> Change {
-  pairs = min(earlier.samples_ns.size, later.samples_ns.size)
+// hold older runs, so the pairs are counted from the end. Returns none if there are no pairs.
+fn Change.of(name: Str, earlier_runs: [Run], later_runs: [Run]) -> Change? {
+  (all_earlier, all_later) = (runs_with(name, earlier_runs), runs_with(name, later_runs))
+  pairs = min(all_earlier.size, all_later.size)
+  (earlier, later) = (all_earlier.last_items(pairs), all_later.last_items(pairs))
   Change {
-    earlier: Case { ..earlier, samples_ns: earlier.samples_ns.last_items(pairs) },
-    later: Case { ..later, samples_ns: later.samples_ns.last_items(pairs) },
+    earlier: try merged(earlier).get(name),
+    later: try merged(later).get(name),
+    times_ns: (earlier + later).map(run => run.time_ns),
+  }
+}
+
+type Verdict = judged(Comparison) | timed_differently
+
+Verdict is Shown {
+  fn text(self) -> Text {
+    match self {
+      :judged(comparison) => "{comparison}"
+      :timed_differently => "not clear (timed differently)"
+    }
+  }
+}
+
+spec fn Change.is_timed_alike(self) -> Bool {
+  every one in @times_ns {
+    every other in @times_ns { one == other }
   }
 }
 
 // As with a winner, a build can win most rounds and still show the slower time.
-fn Change.verdict(self) -> Comparison {
-  claim (result is :faster(_)) == clearly_beat(@later, @earlier)
-  claim (result is :slower(_))
-    == (@later.compare(@earlier) is :slower(_) and @later.median() > @earlier.median())
+fn Change.verdict(self) -> Verdict {
+  claim (result is :timed_differently) == not @is_timed_alike()
+  claim (result is :judged(:faster(_))) == (@is_timed_alike() and clearly_beat(@later, @earlier))
+  claim (result is :judged(:slower(_)))
+    == (@is_timed_alike()
+      and @later.compare(@earlier) is :slower(_)
+      and @later.median() > @earlier.median())
 
-  match @later.compare(@earlier) {
+  if @times_ns.any(time_ns => time_ns != @times_ns[0]) { return :timed_differently }
+  :judged(match @later.compare(@earlier) {
     :faster(ratio) if not (@later.median() < @earlier.median()) => :inconclusive(ratio)
     :slower(ratio) if not (@later.median() > @earlier.median()) => :inconclusive(ratio)
     verdict => verdict
-  }
+  })
 }
 
 fn case_row(case: Case, change_text: Str) -> List<Text> {
@@ -132,11 +171,12 @@ fn Change.row(self) -> List<Text> {
 }
 
 // The cases' names come from files, which may be someone else's. A table makes them safe to print.
-fn changes_text(earlier: Report, later: Report) -> Text {
+fn changes_text(earlier_runs: [Run], later_runs: [Run]) -> Text {
+  (earlier, later) = (merged(earlier_runs), merged(later_runs))
   heading: List<Text> = ["", "time", "best", "spread", "runs", "since the earlier build"]
   rows = later.cases.map(case => {
-    earlier_case = earlier.get(case.name) else return case_row(case, "new")
-    Change(earlier_case, case).row()
+    change = Change.of(case.name, earlier_runs, later_runs) else return case_row(case, "new")
+    change.row()
   })
 
   missing = earlier.cases.filter(case => later.get(case.name) is none)
@@ -152,13 +192,12 @@ fn needs_more_runs(earlier: Report, later: Report) -> Bool {
   })
 }
 
-pub fn comparison_text(earlier_runs: [Report], later_runs: [Report]) -> Text {
-  (earlier, later) = (timing.merge_runs(earlier_runs), timing.merge_runs(later_runs))
+pub fn comparison_text(earlier_runs: [Run], later_runs: [Run]) -> Text {
   var text = "Time per date, from the latest runs of each build "
     + "({later_runs.size} saved of the later one, {earlier_runs.size} of the earlier):\n"
-    + changes_text(earlier, later)
+    + changes_text(earlier_runs, later_runs)
 
-  if needs_more_runs(earlier, later) {
+  if needs_more_runs(merged(earlier_runs), merged(later_runs)) {
     text.add("\nFor a clear answer, time each range with the two builds in turn, ")
     text.add("at least {runs_needed} times each.\n")
   }

@@ -140,8 +140,8 @@ test "each mode's table has its own medians, spreads and winners" {
     """
 }
 
-fn runs_of(count: Size, name: Str, ns: F64) -> List<Report> {
-  List.filled(count, Report { cases: [Case { name, samples_ns: steady(ns) }] })
+fn runs_of(count: Size, name: Str, ns: F64) -> List<Run> {
+  List.filled(count, Run { cases: [Case { name, samples_ns: steady(ns) }] })
 }
 
 test "six runs of each build show a change" {
@@ -169,10 +169,10 @@ test "with fewer runs, it asks for more" {
 }
 
 // Takes the time of one case in each run.
-fn runs_taking(times: [F64]) -> List<Report> { times.flat_map(ns => runs_of(1, "a", ns)) }
+fn runs_taking(times: [F64]) -> List<Run> { times.flat_map(ns => runs_of(1, "a", ns)) }
 
 // The line for the case that's named "a".
-fn line_of(earlier: [Report], later: [Report]) -> Text {
+fn line_of(earlier: [Run], later: [Run]) -> Text {
   text = comparison_text(earlier, later)
   copy (text.lines().first_where(line => line.starts_with("a ")) else panic("it has a line"))
 }
@@ -186,7 +186,7 @@ test "no build is called faster beside a slower time, or slower beside a faster 
 }
 
 // One build's times in this many runs. The machine slows down about halfway through them.
-fn any_runs(count: Int) -> List<Report> {
+fn any_runs(count: Int) -> List<Run> {
   (usual, slow_from) = (sim.one_of([1.0, 1.04, 1.1, 1.5]), count / 2 + Sim.below(3) - 1)
   runs_taking(List.filled_by(count, i => if i < slow_from { usual } else { 2.0 * usual }))
 }
@@ -213,7 +213,7 @@ test "a report that's used again is judged by its latest runs" {
 }
 
 // Puts runs of another range in among these, as `--only` can.
-fn among_others(runs: [Report]) -> List<Report> {
+fn among_others(runs: [Run]) -> List<Run> {
   runs.flat_map(run => [run] + runs_of(Sim.below(3), "b", 9.0))
 }
 
@@ -223,6 +223,12 @@ test "runs in turn compare the same, whatever else one report holds" (turns: u8,
   expected = line_of(earlier, later)
   expect line_of(among_others(older + earlier), among_others(later)) == expected
   expect line_of(among_others(earlier), among_others(older + later)) == expected
+}
+
+test "a run that isn't compared can't make a case too short to tell" {
+  unpaired = Run { cases: [Case { name: "a", samples_ns: [1.0], overhead_ns: 9.0 }], time_ns: 1000 }
+  expect line_of([unpaired] + runs_of(6, "a", 4.0), runs_of(6, "a", 2.0))
+    .ends_with("  6  2.00x faster, was 4.00 ns")
 }
 
 test "it asks for more runs if a range has too few, even though the reports have six" {
@@ -258,7 +264,7 @@ test "the best and the spread are those of the compared runs' times" (quarter: u
   times = List.filled_by(4 * n + 1, _ => F64(10 + Sim.below(90)))
 
   // A run's time is its median, so its quickest round doesn't count. Nor does an unpaired run.
-  runs = times.map(ns => Report { cases: [Case { name: "a", samples_ns: [1.0, ns, 200.0] }] })
+  runs = times.map(ns => Run { cases: [Case { name: "a", samples_ns: [1.0, ns, 200.0] }] })
   line = if is_new {
     line_of([], runs)
   } else {
@@ -288,6 +294,6 @@ test "a report can't send escape codes to the terminal" {
   expect not comparison_text(runs_of(1, "\u{1b}[2J", 1.0), runs_of(1, "\u{1b}[H", 1.0)).has(0x1b)
 }
 
-test "any reports can be compared" (earlier: List<Report>, later: List<Report>) {
+test "any reports can be compared" (earlier: List<Run>, later: List<Run>) {
   expect comparison_text(earlier, later).starts_with("Time per date")
 }
