@@ -599,6 +599,52 @@ test "a count that's beyond every year is just a wrong answer" with scenarios {
   })
 }
 
+test "an answer that wrapped around in 64 bits is a finding" with scenarios {
+  with_tool(() => {
+    lines = """
+      1969-12-31 18446744073709551615
+      1969-12-30 18446744073709551614
+      1970-01-01 0
+      1970-01-02 00000000000000000001
+      1970-01-03 -9223372036854775808
+      1970-01-04 4
+      1970-02-30 99999999999999999999
+      2147483647-12-31 -99999999999999999999
+      """
+    expect run_command("verify", input: lines) == CommandResult {
+      exit_code: 1,
+      stdout: """
+        1969-12-30 to 1969-12-31: 18,446,744,073,709,551,616 too high
+        1970-01-03: 9,223,372,036,854,775,810 too low
+        1970-01-04: 1 too high
+        1970-02-30: no such date
+        2147483647-12-31: 100,000,000,784,351,576,775 too low
+        Answers: 8. Wrong: 6.
+
+        """,
+    }
+  })
+}
+
+test "a count of 21 digits stops verify, though one of 20 doesn't" with scenarios {
+  with_tool(() => {
+    lines = "1969-12-31 18446744073709551615\n1970-01-02 000000000000000000001\n"
+    expect run_command("verify", input: lines)
+      == CommandResult { exit_code: 2, stderr: "datebench: line 2: it can't be read\n" }
+  })
+}
+
+test "convert reads a count of 20 digits, and stops if it's beyond the limits" with scenarios {
+  with_tool(() => {
+    lines = "-00000000000000000001\n18446744073709551616\n0\n"
+    expect run_command("convert", input: lines) == CommandResult {
+      exit_code: 2,
+      stdout: "1969-12-31 -1\n",
+      stderr: "datebench: line 2: the year has to be from -2147483648 to 2147483647\n",
+    }
+  })
+}
+
 test "verify shows the earliest 20 findings" with scenarios {
   with_tool(() => {
     counts = [
