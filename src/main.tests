@@ -1,4 +1,5 @@
 // These tests run the real main on a simulated machine.
+import big
 import json { Json }
 import extra/timing
 import server/scenarios {
@@ -11,7 +12,7 @@ import ./faults { FaultyMethods, wrong_count, wrong_date }
 import ./methods { Method }
 import ./packed { batch_of }
 import ./samples { Direction, Mode, Output, Range, Sample, samples_of }
-import ./verify_model { Reply, World, max_error }
+import ./verify_model { Reply, World, possible_errors }
 
 fn with_tool(scene: fn()) { scenarios.run(main, autostart: false, scene) }
 
@@ -645,6 +646,34 @@ test "convert reads a count of 20 digits, and stops if it's beyond the limits" w
   })
 }
 
+type Digit = Int where 0 <= it <= 9
+
+test "any count of up to 20 digits gets its exact error, however the line is padded" (
+  zero: DayCount,
+  day: DayCount,
+  is_negative: Bool,
+  digits: [Digit; 20],
+  left_out: Digit,
+  is_short: Bool,
+) with scenarios {
+  size = (if is_short { 10 } else { 20 }) - left_out
+  count = "{if is_negative { "-" } else { "+" }}{digits[..size].map(digit => "{digit}").join("")}"
+  error = (big.Integer.parse_decimal(count) else panic("it's a number")).sub_int(day - zero)
+  date = "{eras.to_date(day)}"
+  padded_date =
+    "{if date.starts_with("-") { "-" } else { "+" }}{"0".repeat(50)}{date.trim_prefix("-")}"
+  line = [mark, padded_date, ",", count, "\r\n"].join(" \t")
+  finding = "{date}: {error.abs().decimal().with_commas()} too {if error.negative { "low" } else { "high" }}"
+  with_tool(() => {
+    expect run_command("verify --day-zero {eras.to_date(zero)}", input: line)
+      == if error.is_zero() {
+        CommandResult { stdout: "Answers: 1. Wrong: 0.\n" }
+      } else {
+        CommandResult { exit_code: 1, stdout: "{finding}\nAnswers: 1. Wrong: 1.\n" }
+      }
+  })
+}
+
 test "verify shows the earliest 20 findings" with scenarios {
   with_tool(() => {
     counts = [
@@ -887,12 +916,12 @@ test "--spreadsheet is refused with any day zero" with scenarios {
   })
 }
 
-type Error = Int where -max_error <= it <= max_error
+type ErrorIndex = Int where 0 <= it < possible_errors.size
 type Step = Int where -3 <= it <= 3
 type ModelYear = Int where -1 <= it <= 1
 
 // Answers for a series of dates, which are all off by the same amount.
-data Series { start: u16, length: u8, step: Step, error: Error, has_unreal_dates: Bool }
+data Series { start: u16, length: u8, step: Step, error: ErrorIndex, has_unreal_dates: Bool }
 
 test "verify agrees with a slow model" (
   world: World,
@@ -911,7 +940,7 @@ test "verify agrees with a slow model" (
     for i in 0..=Int(series.length) {
       slot = (series.start + i * series.step).floor_mod(slots.size)
       if series.has_unreal_dates or slots[slot].count is not none or replies.is_empty() {
-        replies.push(Reply { slot, error: series.error })
+        replies.push(Reply { slot, error: possible_errors[series.error] })
       }
     }
   }

@@ -28,10 +28,11 @@ pub fn World.slots(self) -> List<Slot> {
   all
 }
 
-pub const max_error = 2
+// These are in order. The large ones are the same as 0 or 1 in their low 64 bits.
+pub const possible_errors: [i128; 8] = [-(1 << 64), -2, -1, 0, 1, 2, 1 << 64, (1 << 64) + 1]
 
 // An answer for a slot, which is off by this much.
-pub data Reply { slot: Int, error: Int }
+pub data Reply { slot: Int, error: i128 }
 
 pub fn Reply.line(self, slots: [Slot]) -> Text {
   "{slots[@slot].text} {(slots[@slot].count else 0) + @error}\n"
@@ -55,7 +56,7 @@ fn stretch_from(slots: [Slot], start: Int, is_marked: fn(Int) -> Bool) -> Text? 
 
 // Returns the exit code and the output, for at least one reply.
 pub fn verdict(slots: [Slot], replies: [Reply], years: (Int, Int)?) -> (Int, Text) {
-  var errors = List.filled(slots.size, List<Int>())
+  var errors = List.filled(slots.size, List<i128>())
   for reply in replies { errors[reply.slot].push(reply.error) }
   is_missing = List.filled_by(slots.size, at => {
     years is some((first, last))
@@ -71,9 +72,11 @@ pub fn verdict(slots: [Slot], replies: [Reply], years: (Int, Int)?) -> (Int, Tex
       continue
     }
 
-    for error in -max_error..=max_error {
+    for error in possible_errors {
       if error != 0 and stretch_from(slots, at, other => errors[other].has(error)) is some(dates) {
-        lines.push("{dates}: {error.abs()} too {if error < 0 { "low" } else { "high" }}")
+        lines.push(
+          "{dates}: {error.abs().text().with_commas()} too {if error < 0 { "low" } else { "high" }}"
+        )
       }
     }
 
