@@ -40,6 +40,8 @@
     were allowed still gets the same answer.
 16. No change is called clear between runs that were saved with different `--time`s, or between an
     older run, which has none, and a new one.
+17. In `verify`, a wrong count of up to 20 digits, beside a real date that's covered, is a finding with
+    its exact error.
 
 ## Other rules
 - While checking the given years, the walk sets out from the start of each date's year, which it
@@ -64,7 +66,7 @@
   or is really a file. No folder is made. If the save fails all the same, the times are still printed.
 - `compare` exits with 0 even if the later build is slower.
 - A line of input may be of any length, and a year may have any number of leading zeros. A count's
-  leading zeros are among its 18 digits.
+  leading zeros are among its 20 digits.
 - One byte-order mark at the very start of the input is ignored. Any other makes its line unreadable,
   even if only blanks or blank lines come before it.
 - `verify` refuses an input with no answers, though that's what `convert` prints for an empty one.

@@ -84,7 +84,7 @@ report that can't be read or saved.
     1969-12-31 -1
 
 A date is an optional sign, a year of four or more digits, and a two-digit month and day, as in
-`-0044-03-15`. A count is an optional sign and up to 18 digits. Blank lines, spaces and tabs around a
+`-0044-03-15`. A count is an optional sign and up to 20 digits. Blank lines, spaces and tabs around a
 line, Windows line ends, and one byte-order mark at the very start of the input are ignored. An
 unreadable line, a date that doesn't exist, or a year outside -2,147,483,648 to 2,147,483,647 stops it
 with exit 2 and the line's number.
@@ -119,6 +119,9 @@ the first and last dates, list all the counts and dates between them, and try bo
 | `1900-02-29: no such date` | An answer has a date that doesn't exist |
 | `2000-03-01 to 2000-03-31: missing` | These dates are in the given years, and had no answer at all |
 
+The error is exact even for an answer that wrapped around in 64 bits, so `1969-12-31 18446744073709551615`
+is `18,446,744,073,709,551,616 too high`.
+
 It prints the first 20 findings by date, and counts the rest. It exits with 0 if there are none, and
 else with 1. An unreadable line, a year beyond the limits or an input with no answers gives exit 2, and
 nothing on standard output.
@@ -127,7 +130,7 @@ Ten million lines take `convert` under 2 seconds and `verify` about 1, in any ye
 3 MB, as long as `verify`'s answers are right and in date order, and leave no gaps. It has to remember
 each gap in the given years and each stretch of wrong answers, and in any other order it may remember
 every answer. Ten million right answers take it 160 MB if they come backward and years are given. Ten
-million shuffled wrong ones take 3 seconds and 630 MB.
+million shuffled wrong ones take some 3 seconds and 800 MB.
 
 ## Counting as a spreadsheet does
 With `--spreadsheet`, every count that `convert` or `verify` reads or prints is Excel's day number.
@@ -195,8 +198,10 @@ same answer to the same question.
 - **`verify`** exits with 0 only if each line was read as a real date with its right count, and every
   date in the given years was among them. The right count follows your `--day-zero` or `--spreadsheet`.
   If no years are given, it never exits with 1 for right answers. Refusing an input with no answers is
-  only tested. So are the findings and totals, which are compared with
-  [a slow model's](src/verify_model.tests).
+  only tested.
+- **A wrong answer's error** is exact when it's worked out, and a count's digits are never read as some
+  other number. That every count of up to 20 digits can be read is only tested. So are the findings and
+  totals that are made of those errors, which are compared with [a slow model's](src/verify_model.tests).
 - **`convert`** only prints lines that `verify` reads as right answers, with the same day zero or
   `--spreadsheet`. Each result has the date or count that was read. That each is printed once, and in
   order, is only tested.

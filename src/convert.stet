@@ -27,7 +27,7 @@ pub fn converted(line: [u8], numbering: Numbering) -> Text fails Problem {
     day = DayCount.of(numbering.zero() + count) else fail numbering.out_of_range()
     date = eras.to_date(day)
     if not numbering.covers(WrittenDate.of(date)) { fail numbering.out_of_range() }
-    return answer_text(date, count)
+    return answer_text(date, Int(count))
   }
 
   written = parse_date(line)

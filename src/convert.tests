@@ -11,7 +11,7 @@ test "the limits are on the year, wherever day zero is" {
   expect converted("-2147483648-01-01", :from(max_day_count)) == "-2147483648-01-01 -1568704592609"
   expect converted(each("-1", "1568704592610"), :from(min_day_count)) fails :beyond_limits
   expect converted(each("1", "-1568704592610"), :from(max_day_count)) fails :beyond_limits
-  expect converted(each("", "-") + "9".repeat(18), :from(0)) fails :beyond_limits
+  expect converted(each("", "-") + "9".repeat(each(18, 19, 20)), :from(0)) fails :beyond_limits
 }
 
 test "a spreadsheet's dates and numbers give the same line" {
@@ -32,5 +32,6 @@ test "a spreadsheet's numbers stop at Excel's false leap day, and at its last da
   expect converted(date, :spreadsheet) fails :beyond_spreadsheet
   count = each("-1", "0", "1", "59", "60", "2958466", "999999999999999999", "-999999999999999999")
   expect converted(count, :spreadsheet) fails :beyond_spreadsheet
+  expect converted("18446744073709596967", :spreadsheet) fails :beyond_spreadsheet  // 2^64 + 45351
   expect converted("2023-02-29", :spreadsheet) fails :no_such_date
 }

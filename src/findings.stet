@@ -6,7 +6,7 @@ import ./spans { Span }
 const max_shown = 20
 
 pub type Finding =
-  | wrong(Span, error: Int)  // The error is the answer less the right count.
+  | wrong(Span, error: i128)  // The error is the answer less the right count.
   | no_such_date(WrittenDate)
   | missing(Span)
 
@@ -18,7 +18,7 @@ fn span_text(span: Span) -> Text {
 fn Finding.text(self) -> Text {
   match self {
     :wrong(span, error) => {
-      "{span_text(span)}: {error.abs().with_commas()} too {if error > 0 { "high" } else { "low" }}"
+      "{span_text(span)}: {error.abs().text().with_commas()} too {if error > 0 { "high" } else { "low" }}"
     }
     :no_such_date(date) => "{date}: no such date"
     :missing(span) => "{span_text(span)}: missing"
@@ -26,8 +26,8 @@ fn Finding.text(self) -> Text {
 }
 
 // Only wrong answers can share a first date, and then the lower count has the lower error.
-fn Finding.order(self) -> (Int, Int, Int, Int) {
-  (date, tie_breaker) = match self {
+fn Finding.order(self) -> (Int, Int, Int, i128) {
+  (date, tie_breaker): (WrittenDate, i128) = match self {
     :wrong(span, error) => (WrittenDate.of(eras.to_date(span.first)), error)
     :no_such_date(date) => (date, 0)
     :missing(span) => (WrittenDate.of(eras.to_date(span.first)), 0)

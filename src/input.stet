@@ -8,7 +8,8 @@ import ./notation { Problem, blanks, max_count_digits }
 const max_zeros = "0".repeat(max_count_digits + 1)
 
 // With those left out, no readable line is longer than this.
-const max_kept_bytes = 64
+const max_kept_bytes =
+  "{byte_order_mark} -{max_zeros}2147483648-01-01 , -{"9".repeat(max_count_digits)} \r".size
 
 const byte_order_mark = "\u{feff}"
 

@@ -512,8 +512,8 @@ test "a line may have any number of blanks around it, and a year any number of z
     with scenarios {
   with_tool(() => {
     padding = " \t".repeat(each(1, 40_000))
-    line = "{padding}-{"0".repeat(each(18, 19, 20, 70_000))}2000000000-01-01{padding}\r\n"
-    expect run_command("convert", input: line + "0".repeat(18))
+    line = "{padding}-{"0".repeat(each(18, 19, 20, 21, 22, 70_000))}2000000000-01-01{padding}\r\n"
+    expect run_command("convert", input: line + "0".repeat(20))
       == CommandResult { stdout: "-2000000000-01-01 -730485719528\n1970-01-01 0\n" }
   })
 }
@@ -561,7 +561,7 @@ test "an answer is read with every part at its longest" with scenarios {
   with_tool(() => {
     padding = " \t".repeat(50)
     date = "-{"0".repeat(50)}2000000000-01-01"
-    line = [mark, date, ",", "-000000730485719528", "\r\n"].join(padding)
+    line = [mark, date, ",", "-00000000730485719528", "\r\n"].join(padding)
     expect run_command("verify", input: line) == CommandResult { stdout: "Answers: 1. Wrong: 0.\n" }
   })
 }

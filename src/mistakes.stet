@@ -5,7 +5,7 @@ import ./notation { WrittenDate }
 import ./spans { Span }
 
 // Days that all have an answer that's off by this error.
-data Stretch { error: Int, span: Span }
+data Stretch { error: i128, span: Span }
 
 fn Stretch.absorb(edit self, other: Stretch) -> Bool {
   @error == other.error and @span.absorb(other.span)
@@ -17,7 +17,7 @@ pub fn Mistakes.new() -> Mistakes { Mistakes {} }
 
 pub spec fn Mistakes.is_empty(self) -> Bool { @stretches.size == 0 and @unreal_dates.size == 0 }
 
-pub fn Mistakes.add_wrong_count(edit self, day: DayCount, error: Int) {
+pub fn Mistakes.add_wrong_count(edit self, day: DayCount, error: i128) {
   claim not @is_empty()
 
   stretch = Stretch { error, span: Span.of(day) }

@@ -5,10 +5,10 @@ pub const blanks = ascii_set(" \t")
 const separators = ascii_set(", \t")
 
 const min_year_digits = 4
-pub const max_count_digits = 18
+pub const max_count_digits = 20
 
 type TwoDigits = Int where 0 <= it <= 99
-pub type Count = Int where -999_999_999_999_999_999 <= it <= 999_999_999_999_999_999
+pub type Count = i128 where -99_999_999_999_999_999_999 <= it <= 99_999_999_999_999_999_999
 
 // A date as someone wrote it, which may not exist.
 pub data WrittenDate { year: Year, month: TwoDigits, day: TwoDigits }
@@ -43,8 +43,14 @@ fn digit_count(text: [u8]) -> Int {
 }
 
 pub fn parse_count(text: [u8]) -> Count? {
-  if digit_count(text) > max_count_digits { return none }
-  Count.of(try text.to_int())
+  // A count is never read as some other number, however large it is.
+  claim if result is some(count) { parsed_int(text) == count }
+
+  if not (1 <= digit_count(text) <= max_count_digits) { return none }
+
+  // Nearly every count fits in an Int, which is quicker to read.
+  if text.to_int() is some(small) { return Count(small) }
+  Count.of(i128.parse(try text.utf8()) catch _ { return none })
 }
 
 fn parse_two_digits(text: [u8]) -> TwoDigits? { TwoDigits.of(try text.parse_digits(10)) }
@@ -92,7 +98,8 @@ pub fn parse_strict_answer(line: [u8]) -> Answer fails Problem {
 }
 
 // The line that `convert` prints.
-pub fn answer_text(date: Date, count: Count) -> Text {
+pub fn answer_text(date: Date, count: Int) -> Text {
+  proved require count != Int.min_value()
   claim parse_answer(result) == Answer { date: WrittenDate.of(date), count }
 
   (date_part, count_part) = ("{date}", "{count}")
@@ -108,8 +115,8 @@ spec fn has_no_separator(text: [u8]) -> Bool {
   every byte in text { not separators.has(byte) }
 }
 
-proof fn count_reads_back(count: Count, text: [u8]) {
-  require text == signed_decimal(count)
+proof fn count_reads_back(count: Int, text: [u8]) {
+  require text == signed_decimal(count), count.abs() <= Int.max_value()
   claim parse_count(text) == count and text.size > 0 and has_no_separator(text)
 
   int_reads_back(count, 0)

@@ -34,11 +34,12 @@ test "a date that doesn't exist can be read and printed" {
   expect parse_real_date(text) fails :no_such_date
 }
 
-test "a count has an optional sign, and up to 18 digits" {
-  expect parse_count(each("0", "+0", "-0", "0".repeat(18)[..])) == 0
-  expect parse_count("+" + "9".repeat(18)) == 999_999_999_999_999_999
-  expect parse_count("-" + "9".repeat(18)) == -999_999_999_999_999_999
-  expect parse_count(each("", "+", "-") + "0".repeat(19)) is none
+test "a count has an optional sign, and up to 20 digits" {
+  expect parse_count(each("0", "+0", "-0", "0".repeat(20)[..])) == 0
+  expect parse_count("+" + "9".repeat(20)) == 99_999_999_999_999_999_999
+  expect parse_count("-" + "9".repeat(20)) == -99_999_999_999_999_999_999
+  expect parse_count(each("", "+", "-") + "0".repeat(21)) is none
+  expect parse_count("9".repeat(19) + each("x", ".", "_")) is none
   expect parse_count(each("", "+", "-", "--1", "1.0", "1,000", "1_000", "1e3", "0x1", "1 1"))
     is none
 }

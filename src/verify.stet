@@ -50,6 +50,13 @@ fn Verifier.judge(edit self, answer: Answer) {
     if @has(date) { (old self).has(date) or is_for(answer, date) }
   }
 
+  // Taking the error that's recorded from the answer leaves exactly the right count.
+  claim before Mistakes.add_wrong_count(_, wrong_day, recorded) {
+    answer.date.real() is some(real)
+      and wrong_day == count_of(real)
+      and (old @numbering).gives(real, answer.count - recorded)
+  }
+
   @answers += 1
   date = answer.date.real() else {
     @wrong += 1

@@ -30,6 +30,12 @@ expect_output '-2147483648-01-01 to 2147456268-12-05: missing
 Answers: 10,000,000. Wrong: 10,000,000. Missing dates: 1,568,694,592,610.
 exit 1'
 
+# Now each count has 20 digits.
+sed 's/ / 1844675/' answers | { "$PROGRAM" verify --day-zero $zero || echo "exit $?"; } > out
+expect_output '2147456268-12-06 to 2147483647-12-31: 18,446,750,000,000,000,000 too high
+Answers: 10,000,000. Wrong: 10,000,000.
+exit 1'
+
 # A line that never ends is refused, and isn't read until memory runs out.
 { timeout 20 "$PROGRAM" convert < /dev/zero 2>&1 || echo "exit $?"; } > out
 expect_output "datebench: line 1: it can't be read
