@@ -41,7 +41,7 @@ test "the timed loops convert every date, and the same ones in both modes" {
 test "each method is timed on as many dates as the notes say, from all over its range" {
   (range, first, last, walk_size) = each(
     (Range.small, 1970, 2069, 16_384),
-    (Range.medium, -9999, 9999, 1024),
+    (Range.medium, -9999, 9999, 16_384),
     (Range.wide, -1_000_000, 1_000_000, 64),
   )
 
