@@ -61,6 +61,16 @@ test "each method is timed on as many dates as the notes say, from all over its 
   }
 }
 
+fn days_given(range: Range, method: Method) -> List<DayCount> {
+  samples_of(range).filter(sample => sample.methods.has(method)).flat_map(sample => sample.counts)
+}
+
+test "the times in a row are for the same days in the same order, except the walk's wide ones" {
+  (range, method) = (each(Range.all), each(Method.all))
+  if range is :wide and method is :walk { return }
+  expect days_given(range, method) == days_given(range, :eras)
+}
+
 test "the days are the ones that saved reports were timed on, in the same order" {
   fingerprints = Range.all.flat_map(samples_of).map(sample => {
     var hash = 0
