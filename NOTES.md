@@ -57,8 +57,7 @@
 - A time doesn't include packing the dates, or making room for the answers.
 - After a wrong answer, nothing goes to standard output, and nothing is timed or saved. The one that's
   reported is the earliest in the given years, or if they passed, the earliest of the timed dates.
-- Each range is timed on the same 16,384 dates in every run, spread evenly and shuffled. The walk gets
-  1,024 dates in the medium range and 64 in the wide one, because it's slow there.
+- A range's timed dates are the same in every run, spread evenly and shuffled.
 - A time under 1 ns is printed with three decimals, and any other with two.
 - A report's runs are taken to be from one build. Nothing checks that.
 - Whatever is in the way of `--save` and isn't a report is refused before the check starts, even an

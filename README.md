@@ -30,21 +30,24 @@ Its folder has to exist.
 
     Time per date, in batches:
     range   years                conversion           walk  spread    tables  spread      eras  spread  winner
-    small   1970 to 2069         date to days      1.26 ns   59.8%  0.332 ns   18.6%  0.300 ns   20.3%  eras
-    small   1970 to 2069         days to date      2.69 ns   11.7%  0.423 ns   19.7%  0.424 ns   21.9%  unclear
-    medium  -9999 to 9999        date to days     64.54 ns   18.6%  0.330 ns   19.0%  0.295 ns   21.0%  eras
-    medium  -9999 to 9999        days to date     68.33 ns   19.7%  0.420 ns   19.1%  0.421 ns   24.7%  unclear
-    wide    -1000000 to 1000000  date to days  4,550.45 ns    7.4%  0.332 ns   23.3%  0.299 ns   21.6%  eras
-    wide    -1000000 to 1000000  days to date  4,568.63 ns    8.5%  0.427 ns   25.2%  0.428 ns   24.8%  unclear
+    small   1970 to 2069         date to days      1.32 ns   49.1%  0.344 ns   27.3%  0.296 ns   19.3%  eras
+    small   1970 to 2069         days to date      2.78 ns   26.9%  0.432 ns   23.3%  0.428 ns   28.4%  unclear
+    medium  -9999 to 9999        date to days     67.75 ns   30.6%  0.334 ns   27.6%  0.301 ns   25.4%  eras
+    medium  -9999 to 9999        days to date     74.53 ns   29.2%  0.429 ns   29.8%  0.434 ns   27.0%  unclear
+    wide    -1000000 to 1000000  date to days  4,550.17 ns   18.3%  0.335 ns   24.5%  0.299 ns   27.9%  eras
+    wide    -1000000 to 1000000  days to date  4,536.65 ns   16.7%  0.432 ns   26.0%  0.430 ns   26.6%  unclear
 
     Time per date, one at a time:
     range   years                conversion           walk  spread   tables  spread     eras  spread  winner
-    small   1970 to 2069         date to days     32.52 ns   50.2%  2.87 ns   44.5%  3.06 ns   53.2%  tables
-    small   1970 to 2069         days to date     51.60 ns   26.2%  4.49 ns   43.5%  3.85 ns   47.9%  eras
-    medium  -9999 to 9999        date to days     73.06 ns   22.8%  2.93 ns   42.4%  3.03 ns   34.3%  unclear
-    medium  -9999 to 9999        days to date     86.94 ns   20.1%  4.45 ns   35.6%  3.77 ns   43.4%  eras
-    wide    -1000000 to 1000000  date to days  4,592.66 ns    7.2%  2.88 ns   29.8%  2.99 ns   44.0%  unclear
-    wide    -1000000 to 1000000  days to date  4,508.66 ns    5.1%  4.43 ns   33.9%  3.77 ns   28.8%  eras
+    small   1970 to 2069         date to days     31.94 ns   27.1%  2.89 ns   29.2%  3.09 ns   32.9%  tables
+    small   1970 to 2069         days to date     51.07 ns   21.2%  4.49 ns   23.5%  3.86 ns   38.9%  eras
+    medium  -9999 to 9999        date to days     87.52 ns   21.9%  2.93 ns   36.0%  3.06 ns   30.9%  tables
+    medium  -9999 to 9999        days to date    109.58 ns   18.1%  4.54 ns   31.2%  3.84 ns   30.7%  eras
+    wide    -1000000 to 1000000  date to days  4,660.05 ns   20.3%  3.01 ns   36.9%  3.11 ns   38.4%  unclear
+    wide    -1000000 to 1000000  days to date  4,699.05 ns   24.2%  4.62 ns   33.8%  3.89 ns   38.2%  eras
+
+In both tables, the methods are timed on the same 16,384 dates from each range. The one exception is the
+walk in the wide range, which is so slow that it gets just 64, so those times are less like for like.
 
 A time is the median of many rounds, for one date. The spread is their interquartile range, as a
 share of the median, and is wide here because the machine's speed varied. A winner has to be over 5%

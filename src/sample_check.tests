@@ -30,11 +30,11 @@ test "a wrong answer is caught at either end of a sample, and a date that doesn'
 }
 
 test "the earliest wrong answer is the one that's reported, whichever is found first" {
-  samples = samples_of(:medium)
+  samples = samples_of(:wide)
   (walk_days, other_days) = (samples[0].counts.sorted(), samples[1].counts.sorted())
   earliest = wrong_count(:eras, other_days[100])
   later = [
-    wrong_count(:walk, walk_days[100]),
+    wrong_count(:walk, walk_days[10]),
     wrong_count(:tables, other_days[101]),
     wrong_count(:eras, other_days[102]),
   ]

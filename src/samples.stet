@@ -11,10 +11,11 @@ import ./walk
 // This is too many for the processor to learn the branches by heart.
 const sample_size = 16_384
 
-// Far from 1970 the walk is slow, so it gets a thinner sample there. Each size is whole batches.
+// A thinner sample can flatter a method, so the walk only gets one in the wide range, where it's
+// far too slow for the whole. Each size is whole batches.
 pub table Range | first: PackedYear | last: PackedYear | walk_sample_size: Size {
   small         | 1970              | 2069             | sample_size
-  medium        | -9999             | 9999             | 1024
+  medium        | -9999             | 9999             | sample_size
   wide          | -1_000_000        | 1_000_000        | 64
 }
 

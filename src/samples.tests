@@ -78,5 +78,5 @@ test "the days are the ones that saved reports were timed on, in the same order"
     hash
   })
 
-  expect fingerprints == [526_902_404, 64_294_905, 841_400_998, 671_344_617, 61_697_598]
+  expect fingerprints == [526_902_404, 841_400_998, 671_344_617, 61_697_598]
 }
