@@ -105,6 +105,21 @@ test "run refuses options that make no sense" with scenarios {
   })
 }
 
+test "a --time under 1ms is refused before the check" with scenarios {
+  with_tool(() => {
+    time = each("999us", "100us", "0s", "0.5ms", "999999ns", "500ns", "-1s")
+    result = run_command("run 0 0 --time {time} --save new.json")
+    expect result.exit_code == 2 and result.stdout == "" and result.stderr.contains("1ms")
+    expect read_file("new.json") is none
+  })
+}
+
+test "a --time of exactly 1ms is allowed" with scenarios {
+  with_tool(() => {
+    expect run_command("{quick_run} --time {each("1ms", "1000us")}").exit_code == 0
+  })
+}
+
 const earlier_run = `{"cases":[{"name":"earlier","ns":[1.5],"floor":0,"amount":0,"unit":""}]}`
 
 test "a run is added after those that were saved before" with scenarios {

@@ -73,6 +73,12 @@ expect_text err reprots/new.json
 [ ! -s out ]
 [ ! -e reprots ]
 
+# So is a --time that's too short.
+expect_exit 2 timeout 20 "$PROGRAM" run -2147483648 2147483647 --time 999us --save short.json
+expect_text err 1ms
+[ ! -s out ]
+[ ! -e short.json ]
+
 # The program's limits let it look at a folder that's there, wherever that is.
 expect_exit 0 "$PROGRAM" run 0 0 --time 1ms --only small --save "$PWD/reports/new.json"
 
