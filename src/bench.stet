@@ -56,6 +56,9 @@ fn per_date(case: timing.Case) -> timing.Case {
 
 // Returns a case for each mode, sample, method and direction, in nanoseconds per date.
 pub fn measure(samples: [Sample], time_per_case: Duration) -> timing.Report {
+  // A shorter time names winners that a full run doesn't.
+  proved require time_per_case >= 1ms
+
   // It only times what sample_check checks, which is these samples by their own methods.
   claim before Ask.whole_sample(method, sample) {
     samples.has(sample) and sample.methods.has(method)
