@@ -53,7 +53,8 @@ A time is the median of many rounds, for one date. The spread is their interquar
 share of the median, and is wide here because the machine's speed varied. A winner has to be over 5%
 faster than each other method, in too many rounds for it to be chance, and has to have the lowest
 time. It depends on the processor: without AVX-512, eras wins both ways in batches. In both tables,
-`--only small` times just one range, and `--time 50ms` shortens each measurement.
+`--only small` times just one range, and `--time 50ms` shortens each measurement from 500ms. A `--time`
+under 1ms is refused. A short time or a shared core can still name a winner that a full run doesn't.
 
 To compare two builds, keep a report for each. Run them in turn at least six times each, since with
 fewer runs no change is called clear. If one report has more runs, only its latest are used, so you
@@ -186,6 +187,8 @@ same answer to the same question.
   batches comes from the batch code, and the other kind comes from one call for each date.
   These aren't proved: which dates are timed and for how long, that the walk really sets out from 1970,
   dividing to get the time for one date, and showing and saving it under the right name and heading.
+- **A `--time` under 1ms** never reaches the timing library. That it's refused before the check, and that
+  1ms is allowed, are only tested.
 - **A winner** is named exactly when it has a lower time than both of the others, and the timing
   library, extra/timing, calls it faster than both. That this means over 5% faster, and not by chance,
   is only tested.

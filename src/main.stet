@@ -39,7 +39,7 @@ data Counting {
   spreadsheet: Bool,  // use a spreadsheet's day numbers, from 1900-03-01 to 9999-12-31
 }
 
-type TimePerCase = Duration where it > 0s, "has to be more than 0s"
+type TimePerCase = Duration where it >= 1ms, "has to be at least 1ms"
 
 Command is cli.Cli
 Run is cli.Cli { only as "--only" }
@@ -174,6 +174,15 @@ fn report_error(exit_code: u8, message: Str) -> u8 {
   io.report(exit_code, "datebench: {system.unquoted_line(message)}")
 }
 
+// A negative time, or one such as 500ns, isn't read as a Duration, so TimePerCase never refuses it.
+fn with_time_minimum(take e: cli.Error) -> cli.Error {
+  if e.reason is not :bad_duration { return e }
+  cli.invalid(
+    "datebench",
+    "--time has to be a length of time of at least 1ms, such as 250ms, 30s or 1h30m",
+  )
+}
+
 fn main() -> u8 {
   // It exits with 1 after a wrong answer or a finding, and at no other time.
   claim (result == 1)
@@ -196,7 +205,7 @@ fn main() -> u8 {
 
   perform(cli.read<Command>("datebench")) catch failure {
     return match failure {
-      cli.Error(e) => cli.report(e)
+      cli.Error(e) => cli.report(with_time_minimum(e))
       check.Mismatch(mismatch) => report_error(1, "{mismatch}")
       input.BadLine(e) => report_error(2, "{e}")
       verify.NoAnswers(_) => report_error(2, "there are no answers on standard input")
