@@ -478,6 +478,33 @@ test "a large, steady change is judged just when all of its compared runs had th
   })
 }
 
+test "a ratio is left out if it goes against the times beside it" with scenarios {
+  with_tool(() => {
+    earlier = [(2.0, 100.0), (2.0, 100.0), (2.0, 100.0), (4.0, 50.0), (4.0, 50.0)].map(
+      ((eras_ns, walk_ns)) => {
+        timed_run_json(full_time, [(small_eras, eras_ns), (medium_walk, walk_ns), (wide_eras, 4.0)])
+      }
+    )
+
+    later = [(1.8, 110.0), (1.8, 110.0), (3.6, 55.0), (3.6, 55.0), (3.6, 55.0)].map(
+      ((eras_ns, walk_ns)) => {
+        timed_run_json(full_time, [(small_eras, eras_ns), (medium_walk, walk_ns), (wide_eras, 2.0)])
+      }
+    )
+
+    expect_comparison(earlier, later, """
+      Time per date, from the latest runs of each build (5 saved of the later one, 5 of the earlier):
+                                                   time      best  spread  runs  since the earlier build
+      1970 to 2069, date to days, eras          3.60 ns   1.80 ns   50.0%     5  not clear, was 2.00 ns
+      -9999 to 9999, days to date, walk        55.00 ns  55.00 ns  100.0%     5  not clear, was 100.00 ns
+      -1000000 to 1000000, date to days, eras   2.00 ns   2.00 ns    0.0%     5  not clear (2.00x faster), was 4.00 ns
+
+      For a clear answer, time each range with the two builds in turn, at least 6 times each.
+
+      """)
+  })
+}
+
 test "compare needs two reports" with scenarios {
   with_tool(() => {
     write_file("old.json", `{"runs":[` + earlier_run + "]}")

@@ -181,8 +181,24 @@ test "no build is called faster beside a slower time, or slower beside a faster 
   // One build is 10% quicker, but the machine slows down just before its fifth run.
   plain = runs_taking(List.filled(5, 2.0) + List.filled(4, 4.0))
   quicker = runs_taking(List.filled(4, 1.8) + List.filled(5, 3.6))
-  expect line_of(plain, quicker).ends_with("  not clear (1.11x faster), was 2.00 ns")
-  expect line_of(quicker, plain).ends_with("  not clear (1.11x slower), was 3.60 ns")
+  expect line_of(plain, quicker).ends_with("  not clear, was 2.00 ns")
+  expect line_of(quicker, plain).ends_with("  not clear, was 3.60 ns")
+}
+
+test "a ratio goes by the unrounded times, and stays if they're equal" {
+  earlier = runs_taking([1.0, 2.0, 8.0])
+  expect line_of(earlier, runs_taking([0.5, 2.001, 4.0])).ends_with("  not clear, was 2.00 ns")
+  expect line_of(earlier, runs_taking([0.5, 2.0, 4.0]))
+    .ends_with("  not clear (2.00x faster), was 2.00 ns")
+  expect line_of(earlier, runs_taking([2.0, 1.999, 16.0]))
+    .ends_with("  not clear (2.00x slower), was 2.00 ns")
+  expect line_of(earlier, runs_taking([1.999, 1.999, 16.0])).ends_with("  not clear, was 2.00 ns")
+}
+
+test "a ratio of exactly 1 says faster, so it's left out beside a higher time" {
+  (lower, higher) = (runs_taking([1.0, 2.0, 3.0]), runs_taking([1.0, 4.0, 3.0]))
+  expect line_of(lower, higher).ends_with("  not clear, was 2.00 ns")
+  expect line_of(higher, lower).ends_with("  not clear (1.00x faster), was 3.00 ns")
 }
 
 // One build's times in this many runs. The machine slows down about halfway through them.
