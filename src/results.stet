@@ -152,6 +152,15 @@ fn Change.verdict(self) -> Verdict {
       and @later.compare(@earlier) is :slower(_)
       and @later.median() > @earlier.median())
 
+  // A ratio that isn't clear mustn't go against the times either. From 1 up, it's worded as faster.
+  claim if result is :judged(:inconclusive(ratio)) {
+    if ratio >= 1.0 {
+      not (@later.median() > @earlier.median())
+    } else {
+      not (@later.median() < @earlier.median())
+    }
+  }
+
   if @times_ns.any(time_ns => time_ns != @times_ns[0]) { return :timed_differently }
   :judged(match @later.compare(@earlier) {
     :faster(ratio) if not (@later.median() < @earlier.median()) => :inconclusive(ratio)

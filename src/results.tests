@@ -220,6 +220,26 @@ test "a clear change goes the way of the times that are shown" (runs: u8, is_in_
   if now.ends_with("slower") { expect time > earlier_time }
 }
 
+// There are few of these, so that times and ratios often tie.
+type SmallTime = Int where 1 <= it <= 6
+
+test "a row keeps its ratio just when that doesn't go against its times" (
+  first: (SmallTime, SmallTime),
+  others: List<(SmallTime, SmallTime)>,
+) {
+  pairs = [first] + others
+  (earlier, later) = (pairs.map(pair => F64(pair.0)), pairs.map(pair => F64(pair.1)))
+  line = line_of(runs_taking(earlier), runs_taking(later))
+  (is_higher, is_lower) =
+    (middle_of(later) > middle_of(earlier), middle_of(later) < middle_of(earlier))
+  expect not (line.contains("faster") and is_higher) and not (line.contains("slower") and is_lower)
+
+  by_pairs = Case { name: "a", samples_ns: later }.compare(Case { name: "a", samples_ns: earlier })
+  is_left_out = if "{by_pairs}".contains("faster") { is_higher } else { is_lower }
+  expect line.contains("  not clear, was ") == is_left_out
+  expect line.contains("x faster") or line.contains("x slower") or is_left_out
+}
+
 test "a report that's used again is judged by its latest runs" {
   // The first six were on a busy day. The rest were in turn with the later build, which is slower.
   baseline = runs_taking(List.filled(6, 4.0) + List.filled(6, 2.0))
