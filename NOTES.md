@@ -28,7 +28,7 @@
 6. No method is called the winner unless it clearly beat both of the others.
 7. Saving a run never loses a run that was saved before, or overwrites some other file.
 8. A method is never checked or timed under another's name.
-9. No build is called clearly faster beside a slower time, or clearly slower beside a faster one.
+9. No row of a comparison says faster beside a slower time, or slower beside a faster one.
 10. A time in batches is never shown, saved or compared as a time for one date at a time, nor the
     other way round.
 11. No time is printed or saved for a conversion that gave a wrong answer on the dates that are timed.

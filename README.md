@@ -66,6 +66,11 @@ can keep adding to a baseline.
 In a comparison, "best" is the lowest of the compared runs' times, and "spread" is their interquartile
 range over their median. A case that's timed one at a time has `, one at a time` after its name.
 
+A ratio such as `1.25x faster` comes from pairs of runs, one of each build, and isn't one time divided by
+the other. So it needn't match the two times, which are medians. If it would say faster beside a higher
+time, or slower beside a lower one, going by the unrounded times, it's left out, and the row ends as in
+`not clear, was 105.05 ns`.
+
 Keep `--time` the same, since it can shift the times. Each run is saved with its own, in nanoseconds, as
 `"time_ns":500000000`. Older runs still open, and have none. A case is only judged if all of its compared
 runs, in both reports, have the same `time_ns`, or all have none. Otherwise its row ends as in
@@ -193,9 +198,10 @@ same answer to the same question.
   library, extra/timing, calls it faster than both. That this means over 5% faster, and not by chance,
   is only tested.
 - **A later build** is judged faster exactly when the compared runs' `time_ns` are all the same, its
-  time is lower and extra/timing calls it faster, and likewise for slower. Which report is the later
-  one, which runs are compared, gathering their `time_ns`, their best and spread, and printing the
-  verdict are only tested.
+  time is lower and extra/timing calls it faster, and likewise for slower. A ratio that isn't clear
+  never goes against the times either. Which report is the later one, which runs are compared,
+  gathering their `time_ns`, their best and spread, keeping every other ratio, and printing the verdict
+  and its ratio are only tested.
 - **Saving** changes only the file that you named, and only if that's missing or is a report. What's
   written is every run that was read from it, and then the new one, with the `--time` that it was
   given. Replacing the file safely is left to the standard library, and is only tested here.

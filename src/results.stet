@@ -126,13 +126,17 @@ fn Change.of(name: Str, earlier_runs: [Run], later_runs: [Run]) -> Change? {
   }
 }
 
-type Verdict = judged(Comparison) | timed_differently
+type Verdict =
+  | judged(Comparison)
+  | timed_differently
+  | against_the_times  // The pairs of runs point one way, and the two times the other.
 
 Verdict is Shown {
   fn text(self) -> Text {
     match self {
       :judged(comparison) => "{comparison}"
       :timed_differently => "not clear (timed differently)"
+      :against_the_times => "not clear"
     }
   }
 }
@@ -162,11 +166,17 @@ fn Change.verdict(self) -> Verdict {
   }
 
   if @times_ns.any(time_ns => time_ns != @times_ns[0]) { return :timed_differently }
-  :judged(match @later.compare(@earlier) {
-    :faster(ratio) if not (@later.median() < @earlier.median()) => :inconclusive(ratio)
-    :slower(ratio) if not (@later.median() > @earlier.median()) => :inconclusive(ratio)
-    verdict => verdict
-  })
+
+  (is_lower, is_higher) = (@later.median() < @earlier.median(), @later.median() > @earlier.median())
+  comparison: Comparison = match @later.compare(@earlier) {
+    :faster(ratio) if not is_lower => :inconclusive(ratio)
+    :slower(ratio) if not is_higher => :inconclusive(ratio)
+    other => other
+  }
+
+  :inconclusive(ratio) = comparison else return :judged(comparison)
+  goes_against = if ratio >= 1.0 { is_higher } else { is_lower }
+  if goes_against { :against_the_times } else { :judged(comparison) }
 }
 
 fn case_row(case: Case, change_text: Str) -> List<Text> {
