@@ -1,10 +1,6 @@
 # Notes
 
 ## Open questions
-- **Should `--spreadsheet` cover January and February 1900?** It doesn't, and starts at 1900-03-01,
-  which is 61. Excel gives 60 to 1900-02-29, a date that never was, so its numbers for the two months
-  before would break rule 4. Other spreadsheets give those months other numbers, too. So a ledger that
-  has 1900-01-01 for "no date" stops the command, and `verify 1900 LAST` is refused.
 - **How far may a range reach?** SPEC.md says "far before year zero", and a day count has to fit in
   some type. A year is a signed 32-bit number, from -2,147,483,648 to 2,147,483,647. The walk
   passes every year on the way to either end.
