@@ -211,7 +211,14 @@ fn needs_more_runs(earlier: Report, later: Report) -> Bool {
   })
 }
 
-pub fn comparison_text(earlier_runs: [Run], later_runs: [Run]) -> Text {
+// Only a run's medians are compared, and they're far quicker to copy than all of its rounds.
+fn just_medians(run: Run) -> Run {
+  cases = run.cases.map(case => Case { ..case, samples_ns: [case.median()] })
+  Run { cases, time_ns: run.time_ns }
+}
+
+pub fn comparison_text(earlier_saved: [Run], later_saved: [Run]) -> Text {
+  (earlier_runs, later_runs) = (earlier_saved.map(just_medians), later_saved.map(just_medians))
   var text = "Time per date, from the latest runs of each build "
     + "({later_runs.size} saved of the later one, {earlier_runs.size} of the earlier):\n"
     + changes_text(earlier_runs, later_runs)
