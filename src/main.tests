@@ -1,156 +1,27 @@
 // These tests run the real main on a simulated machine.
 import big
-import json { Json }
-import extra/timing
-import server/scenarios {
-  CommandResult, check_all_or_nothing, check_concurrent, read_file, run_command, write_file,
-}
+import server/scenarios { CommandResult, read_file, run_command, write_file }
 import ./asking { Ask }
 import ./calendar { Date, DayCount }
 import ./eras
 import ./faults { FaultyMethods, wrong_count, wrong_date }
 import ./methods { Method }
-import ./packed { batch_of }
-import ./samples { Direction, Mode, Output, Range, Sample, samples_of }
+import ./commands/sample_reports {
+  earlier_report, full_time, medium_walk, report_json, run_json, short_time, small_eras,
+  small_eras_singly, small_walk, wide_eras,
+}
 import ./verify_model { Reply, World, possible_errors }
 
-fn with_tool(scene: fn()) { scenarios.run(main, autostart: false, scene) }
+pub fn with_tool(scene: fn()) { scenarios.run(main, autostart: false, scene) }
 
-const quick_run = "run 0 0 --only small --save a.json"
-
-const agreement = "All three methods agree, and every date comes back from its day count.\n"
-
-test "check takes negative years" with scenarios {
-  with_tool(() => {
-    expect run_command("check -4 -1")
-      == CommandResult { stdout: "Checked 1,461 dates, in the years -4 to -1.\n" + agreement }
-  })
-}
-
-test "a range that makes no sense is refused" with scenarios {
-  with_tool(() => {
-    result = run_command(
-      each("check 1 0", "check 1", "check x 1", "check -2147483649 0", "check 0 2147483648")
-    )
-    expect result.exit_code == 2 and result.stdout == ""
-  })
-}
-
-// The simulated clock stands still, so every time is 0. test/run.sh sees real ones.
-test "run checks, times and saves" with scenarios {
-  with_tool(() => {
-    rows = """
-      range  years         conversion        walk  spread    tables  spread      eras  spread  winner
-      small  1970 to 2069  date to days  0.000 ns    0.0%  0.000 ns    0.0%  0.000 ns    0.0%  unclear
-      small  1970 to 2069  days to date  0.000 ns    0.0%  0.000 ns    0.0%  0.000 ns    0.0%  unclear
-      """
-    timings = "Time per date, in batches:\n{rows}\n\nTime per date, one at a time:\n{rows}"
-    expect run_command(quick_run) == CommandResult {
-      stdout: "Checked 366 dates, in the years 0 to 0.\n{agreement}\n{timings}\n\nSaved as run 1 in a.json.\n",
-    }
-  })
-}
-
-data SavedRuns { runs: List<timing.Report> }
-
-SavedRuns is Json
-
-// The cases in a report that should have one run.
-fn saved_cases(path: Str) -> List<timing.Case> {
-  [only] = json.decode<SavedRuns>(read_file(path) else "").runs else panic("it has one run")
-  only.cases
-}
-
-test "run times every range unless it's given one" with scenarios {
-  with_tool(() => {
-    only = each("", "small", "medium", "wide")
-    option = if only == "" { "" } else { " --only {only}" }
-    lines = run_command("run 0 0 --save a.json{option}").stdout.lines().map(line => copy line)
-    for range in ["small", "medium", "wide"] {
-      expect lines.count(line => line.starts_with(range))
-        == if only == "" or only == range { 4 } else { 0 }
-    }
-  })
-}
-
-test "one saved run has every case in batches, and then again one at a time" with scenarios {
-  with_tool(() => {
-    (option, spans): (Str, List<Str>) = each(
-      ("--only medium", ["-9999 to 9999"]),
-      ("", ["1970 to 2069", "-9999 to 9999", "-1000000 to 1000000"]),
-    )
-
-    var names = List<Text>()
-    for suffix in ["", ", one at a time"] {
-      for span in spans {
-        for method in ["walk", "tables", "eras"] {
-          for direction in ["date to days", "days to date"] {
-            names.push("{span}, {direction}, {method}{suffix}")
-          }
-        }
-      }
-    }
-
-    expect run_command("run 0 0 --save a.json {option}").exit_code == 0
-    expect saved_cases("a.json").map(case => copy case.name) == names
-  })
-}
-
-test "run refuses options that make no sense" with scenarios {
-  with_tool(() => {
-    result = run_command(
-      each("run 1 0 --save a.json", "run 0 0", "{quick_run} --time 0s", "{quick_run} --only huge")
-    )
-    expect result.exit_code == 2 and result.stdout == ""
-  })
-}
-
-test "a --time under 1ms is refused before the check" with scenarios {
-  with_tool(() => {
-    time = each("999us", "100us", "0s", "0.5ms", "999999ns", "500ns", "-1s")
-    result = run_command("run 0 0 --time {time} --save new.json")
-    expect result.exit_code == 2 and result.stdout == "" and result.stderr.contains("1ms")
-    expect read_file("new.json") is none
-  })
-}
-
-test "a --time of exactly 1ms is allowed" with scenarios {
-  with_tool(() => {
-    expect run_command("{quick_run} --time {each("1ms", "1000us")}").exit_code == 0
-  })
-}
-
-const earlier_run = `{"cases":[{"name":"earlier","ns":[1.5],"floor":0,"amount":0,"unit":""}]}`
-
-test "a run is added after those that were saved before" with scenarios {
-  with_tool(() => {
-    write_file("a.json", `{"runs":[` + earlier_run + "]}")
-    expect run_command(quick_run).stdout.ends_with("Saved as run 2 in a.json.\n")
-    expect (read_file("a.json") else "").starts_with(`{"runs":[` + earlier_run + ",")
-  })
-}
-
-test "each new run is saved with its own --time, and an older one is given none" (extra_micros: u32)
-    with scenarios {
-  micros = 1000 + Int(extra_micros)
-  with Ask = QuickMethods {} {
-    with_tool(() => {
-      write_file("a.json", `{"runs":[` + earlier_run + "]}")
-      expect run_command("{quick_run} --time {micros}us").exit_code == 0
-      expect run_command(quick_run).exit_code == 0
-      saved = json.parse(read_file("a.json") else "")
-      expect List.filled_by(3, i => saved.at("runs").item(i).at("time_ns").opt_int())
-        == [none, 1000 * micros, 500_000_000]
-    })
-  }
-}
+// What `check` and `run` print once the check has passed.
+pub const agreement = "All three methods agree, and every date comes back from its day count.\n"
 
 test "after a wrong answer it exits with 1, and times and saves nothing" with scenarios {
   method = each(Method.all)
   with Ask = FaultyMethods { faults: [wrong_count(method, 59)] } {
     with_tool(() => {
-      saved = `{"runs":[` + earlier_run + "]}"
-      write_file("a.json", saved)
+      write_file("a.json", earlier_report)
       command =
         each("check 1969 1971", "run 1969 1971 --save a.json", "run 1970 1970 --save b.json")
       expect run_command(command) == CommandResult {
@@ -159,149 +30,21 @@ test "after a wrong answer it exits with 1, and times and saves nothing" with sc
           + "into day 60, and that day into 1970-03-01\n",
       }
 
-      expect read_file("a.json") == saved and read_file("b.json") is none
-    })
-  }
-}
-
-test "a wrong answer on the walk's long way to a timed date stops the run" with scenarios {
-  fault = wrong_count(:walk, samples_of(:wide)[0].counts[0])
-  with Ask = FaultyMethods { faults: [fault], modes: [:in_batches] } {
-    with_tool(() => {
-      expect run_command("run 0 0 --save a.json")
-        == CommandResult { exit_code: 1, stderr: "datebench: {fault.mismatch()}\n" }
-      expect read_file("a.json") is none
-    })
-  }
-}
-
-test "no time is printed or saved after a wrong answer for any date that's timed" (
-  range: Range,
-  method: Method,
-  mode: Mode,
-  is_count_wrong: Bool,
-  position: u16,
-) with scenarios {
-  set_time_limit(120s)  // It runs the whole command for each draw.
-  samples = samples_of(range)
-  sample = samples.first_where(one => one.methods.has(method)) else panic("it's timed")
-  day = sample.counts[position % sample.counts.size]
-  fault = if is_count_wrong { wrong_count(method, day) } else { wrong_date(method, day, day + 1) }
-  with Ask = FaultyMethods { faults: [fault], modes: [mode] } {
-    with_tool(() => {
-      // No year that far off is timed, so checking it can't find the fault.
-      expect run_command("run 2000000 2000000 --only {range.name} --save a.json")
-        == CommandResult { exit_code: 1, stderr: "datebench: {fault.mismatch()}\n" }
-      expect read_file("a.json") is none
-    })
-  }
-}
-
-test "a file that isn't a report is refused at once, and left alone" with scenarios {
-  with_tool(() => {
-    contents = each("", "notes", `{}`, `{"runs":[`, `{"runs":[],"other":1}`)
-    write_file("a.json", contents)
-    result = run_command(quick_run)
-    expect result.exit_code == 2 and result.stdout == ""
-    expect result.stderr.starts_with("datebench: a.json isn't a datebench report: ")
-    expect read_file("a.json") == contents
-  })
-}
-
-test "a path that has no folder to save in is refused at once" with scenarios {
-  with_tool(() => {
-    write_file("reports/old.json", `{"runs":[` + earlier_run + "]}")
-    write_file("notes", "Not a folder.\n")
-    (path, reason) = each(
-      ("reprots/new.json", "no such file or folder"),
-      ("notes/new.json", "it isn't a folder"),
-      ("fresh/", "no such file or folder"),
-      ("reports/", "it's a folder"),
-    )
-
-    expect run_command("run 0 0 --only small --time 1ms --save {path}")
-      == CommandResult { exit_code: 2, stderr: "datebench: {path}: {reason}\n" }
-  })
-}
-
-test "if the save fails, the times are still printed" with scenarios {
-  with_tool(() => {
-    scenarios.set_disk_fault(:full)
-    result = run_command(quick_run)
-    expect result.exit_code == 2 and result.stdout.ends_with("unclear\n")
-    expect result.stderr == "datebench: a.json: the disk is full\n"
-  })
-}
-
-test "two runs at once are both saved" with scenarios {
-  with_tool(() => check_concurrent(quick_run, quick_run))
-}
-
-// These copy a sample's answers from it, which is far quicker in a test.
-type QuickMethods {}
-
-QuickMethods is Ask {
-  forward one_date, whole_year
-
-  fn whole_sample(
-    self,
-    _: Method,
-    sample: Sample,
-    direction: Direction,
-    mode: Mode,
-    take _: Output,
-  ) -> Output {
-    match (mode, direction) {
-      (:in_batches, :to_days) => Output {
-        batches: sample.count_batches.map(batch => batch_of(k => i32(batch[k]))),
-      }
-      (:in_batches, :to_date) => Output {
-        batches: sample.date_batches.map(batch => batch_of(k => i32(batch[k]))),
-      }
-      (:singly, :to_days) => Output { counts: sample.counts.map(count => Int(count)) }
-      (:singly, :to_date) => Output { dates: sample.dates }
-    }
-  }
-}
-
-test "whatever fails, a run is saved whole or not at all" with scenarios {
-  set_time_limit(120s)  // It runs the whole command for each fault.
-  with Ask = QuickMethods {} {
-    with_tool(() => {
-      write_file("a.json", `{"runs":[` + earlier_run + "]}")
-      check_all_or_nothing(quick_run)
+      expect read_file("a.json") == earlier_report and read_file("b.json") is none
     })
   }
 }
 
 test "compare sets the later build against the earlier one" with scenarios {
   with_tool(() => {
-    write_file("old.json", `{"runs":[` + earlier_run + "]}")
-    write_file("new.json", `{"runs":[` + earlier_run.replace("1.5", "3") + "]}")
-    result = run_command("compare old.json new.json")
+    result = comparison_of([run_json([(small_eras, [1.5])])], [run_json([(small_eras, [3.0])])])
     expect result.exit_code == 0 and result.stdout.contains("2.00x slower), was 1.50 ns")
   })
 }
 
-// A saved run, with a time for each of these cases. An older run has no time_ns.
-fn timed_run_json(time_ns: Int?, times: [(Str, F64)]) -> Text {
-  cases = times.map(((name, ns)) => {
-    `{"name":"` + name + `","ns":[` + "{ns}" + `],"floor":0,"amount":0,"unit":""}`
-  })
-
-  time = time_ns.map(ns => `,"time_ns":` + "{ns}") else ""
-  `{"cases":[` + cases.join(",") + "]" + time + "}"
-}
-
-// An older run, with a time for each of these. They're the ends of the small range's names.
-fn run_json(times: [(Str, F64)]) -> Text {
-  names = times.map(((end, _)) => "1970 to 2069, date to days, {end}")
-  timed_run_json(none, List.filled_by(times.size, i => (names[i][..], times[i].1)))
-}
-
 fn comparison_of(earlier_runs: [Text], later_runs: [Text]) -> CommandResult {
-  write_file("old.json", `{"runs":[` + earlier_runs.join(",") + "]}")
-  write_file("new.json", `{"runs":[` + later_runs.join(",") + "]}")
+  write_file("old.json", report_json(earlier_runs))
+  write_file("new.json", report_json(later_runs))
   run_command("compare old.json new.json")
 }
 
@@ -311,8 +54,8 @@ fn expect_comparison(earlier_runs: [Text], later_runs: [Text], stdout: Str) {
 
 test "compare shows a time under 1 ns with three decimals" with scenarios {
   with_tool(() => {
-    earlier = List.filled(6, run_json([("eras", 0.104), ("walk", 1.0)]))
-    later = List.filled(6, run_json([("eras", 0.096), ("walk", 0.8)]))
+    earlier = List.filled(6, run_json([(small_eras, [0.104]), (small_walk, [1.0])]))
+    later = List.filled(6, run_json([(small_eras, [0.096]), (small_walk, [0.8])]))
     expect_comparison(earlier, later, """
       Time per date, from the latest runs of each build (6 saved of the later one, 6 of the earlier):
                                             time      best  spread  runs  since the earlier build
@@ -325,8 +68,8 @@ test "compare shows a time under 1 ns with three decimals" with scenarios {
 
 test "compare shows the best and the spread of just the runs that it compares" with scenarios {
   with_tool(() => {
-    earlier = [10.0, 6.0, 8.0, 16.0, 4.0].map(ns => run_json([("walk", ns)]))
-    later = [1.5, 5.0, 3.0, 4.0, 8.0, 2.0].map(ns => run_json([("walk", ns)]))
+    earlier = [10.0, 6.0, 8.0, 16.0, 4.0].map(ns => run_json([(small_walk, [ns])]))
+    later = [1.5, 5.0, 3.0, 4.0, 8.0, 2.0].map(ns => run_json([(small_walk, [ns])]))
     expect_comparison(earlier, later, """
       Time per date, from the latest runs of each build (6 saved of the later one, 5 of the earlier):
                                            time     best  spread  runs  since the earlier build
@@ -340,8 +83,8 @@ test "compare shows the best and the spread of just the runs that it compares" w
 
 test "an older report's times count as times in batches" with scenarios {
   with_tool(() => {
-    earlier = List.filled(6, run_json([("eras", 0.24)]))
-    later = List.filled(6, run_json([("eras", 0.12), ("eras, one at a time", 2.5)]))
+    earlier = List.filled(6, run_json([(small_eras, [0.24])]))
+    later = List.filled(6, run_json([(small_eras, [0.12]), (small_eras_singly, [2.5])]))
     expect_comparison(earlier, later, """
       Time per date, from the latest runs of each build (6 saved of the later one, 6 of the earlier):
                                                            time      best  spread  runs  since the earlier build
@@ -354,8 +97,8 @@ test "an older report's times count as times in batches" with scenarios {
 
 test "a time is only compared with one in the same mode" with scenarios {
   with_tool(() => {
-    earlier = List.filled(6, run_json([("eras", 0.5), ("eras, one at a time", 2.0)]))
-    later = List.filled(6, run_json([("eras", 0.25), ("eras, one at a time", 3.0)]))
+    earlier = List.filled(6, run_json([(small_eras, [0.5]), (small_eras_singly, [2.0])]))
+    later = List.filled(6, run_json([(small_eras, [0.25]), (small_eras_singly, [3.0])]))
     expect_comparison(earlier, later, """
       Time per date, from the latest runs of each build (6 saved of the later one, 6 of the earlier):
                                                            time      best  spread  runs  since the earlier build
@@ -374,22 +117,16 @@ test "a build isn't judged against itself with another --time" with scenarios {
   })
 }
 
-const small_eras = "1970 to 2069, date to days, eras"
-const medium_walk = "-9999 to 9999, days to date, walk"
-const wide_eras = "-1000000 to 1000000, date to days, eras"
-const full_time = 500_000_000
-const short_time = 50_000_000
-
 test "a case is only judged if the runs that are compared had the same --time" with scenarios {
   with_tool(() => {
-    earlier = [timed_run_json(short_time, [(small_eras, 9.0)])]
-      + List.filled(6, timed_run_json(full_time, [(small_eras, 2.0), (medium_walk, 80.0)]))
-      + List.filled(5, timed_run_json(full_time, [(wide_eras, 4.0)]))
-      + [timed_run_json(short_time, [(wide_eras, 4.0)])]
-    later = List.filled(6, timed_run_json(full_time, [(small_eras, 1.0)]))
-      + List.filled(6, timed_run_json(short_time, [(medium_walk, 100.0)]))
-      + List.filled(5, timed_run_json(full_time, [(wide_eras, 2.0)]))
-      + [timed_run_json(short_time, [(wide_eras, 2.0)])]
+    earlier = [run_json([(small_eras, [9.0])], short_time)]
+      + List.filled(6, run_json([(small_eras, [2.0]), (medium_walk, [80.0])], full_time))
+      + List.filled(5, run_json([(wide_eras, [4.0])], full_time))
+      + [run_json([(wide_eras, [4.0])], short_time)]
+    later = List.filled(6, run_json([(small_eras, [1.0])], full_time))
+      + List.filled(6, run_json([(medium_walk, [100.0])], short_time))
+      + List.filled(5, run_json([(wide_eras, [2.0])], full_time))
+      + [run_json([(wide_eras, [2.0])], short_time)]
     expect_comparison(earlier, later, """
       Time per date, from the latest runs of each build (18 saved of the later one, 13 of the earlier):
                                                     time       best  spread  runs  since the earlier build
@@ -403,10 +140,9 @@ test "a case is only judged if the runs that are compared had the same --time" w
 
 test "an older run is judged against another, but not against a new one" with scenarios {
   with_tool(() => {
-    singly = "{small_eras}, one at a time"
-    earlier = List.filled(6, timed_run_json(none, [(small_eras, 3.0), (medium_walk, 80.0)]))
-    later = List.filled(6, timed_run_json(none, [(medium_walk, 100.0)]))
-      + List.filled(6, timed_run_json(full_time, [(small_eras, 0.3), (singly, 3.0)]))
+    earlier = List.filled(6, run_json([(small_eras, [3.0]), (medium_walk, [80.0])]))
+    later = List.filled(6, run_json([(medium_walk, [100.0])]))
+      + List.filled(6, run_json([(small_eras, [0.3]), (small_eras_singly, [3.0])], full_time))
     expect_comparison(earlier, later, """
       Time per date, from the latest runs of each build (12 saved of the later one, 6 of the earlier):
                                                             time       best  spread  runs  since the earlier build
@@ -437,7 +173,7 @@ fn Sitting.names(self) -> List<Str> {
 }
 
 fn Sitting.saved(self, ns: F64) -> List<Text> {
-  List.filled(@runs, timed_run_json(@time.ns, @names().map(name => (name, ns))))
+  List.filled(@runs, run_json(@names().map(name => (name, List.filled(1, ns))), @time.ns))
 }
 
 // The --time of each run that has this case, with the latest first.
@@ -482,13 +218,13 @@ test "a ratio is left out if it goes against the times beside it" with scenarios
   with_tool(() => {
     earlier = [(2.0, 100.0), (2.0, 100.0), (2.0, 100.0), (4.0, 50.0), (4.0, 50.0)].map(
       ((eras_ns, walk_ns)) => {
-        timed_run_json(full_time, [(small_eras, eras_ns), (medium_walk, walk_ns), (wide_eras, 4.0)])
+        run_json([(small_eras, [eras_ns]), (medium_walk, [walk_ns]), (wide_eras, [4.0])], full_time)
       }
     )
 
     later = [(1.8, 110.0), (1.8, 110.0), (3.6, 55.0), (3.6, 55.0), (3.6, 55.0)].map(
       ((eras_ns, walk_ns)) => {
-        timed_run_json(full_time, [(small_eras, eras_ns), (medium_walk, walk_ns), (wide_eras, 2.0)])
+        run_json([(small_eras, [eras_ns]), (medium_walk, [walk_ns]), (wide_eras, [2.0])], full_time)
       }
     )
 
@@ -507,7 +243,7 @@ test "a ratio is left out if it goes against the times beside it" with scenarios
 
 test "compare needs two reports" with scenarios {
   with_tool(() => {
-    write_file("old.json", `{"runs":[` + earlier_run + "]}")
+    write_file("old.json", earlier_report)
     expect run_command("compare old.json new.json")
       == CommandResult { exit_code: 2, stderr: "datebench: new.json: no such file or folder\n" }
 
