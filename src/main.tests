@@ -7,7 +7,6 @@ import ./eras
 import ./faults { FaultyMethods, wrong_count, wrong_date }
 import ./methods { Method }
 import ./commands/sample_reports { earlier_report }
-import ./verify_model { Reply, World, possible_errors }
 
 pub fn with_tool(scene: fn()) { scenarios.run(main, autostart: false, scene) }
 
@@ -372,45 +371,5 @@ test "--spreadsheet is refused with any day zero" with scenarios {
     date = each("1970-01-01", "1899-12-30", "1900-02-29", "''")
     result = run_command("{command} --spreadsheet --day-zero {date}", input: line)
     expect result.exit_code == 2 and result.stdout == "" and result.stderr.contains("not both")
-  })
-}
-
-type ErrorIndex = Int where 0 <= it < possible_errors.size
-type Step = Int where -3 <= it <= 3
-type ModelYear = Int where -1 <= it <= 1
-
-// Answers for a series of dates, which are all off by the same amount.
-data Series { start: u16, length: u8, step: Step, error: ErrorIndex, has_unreal_dates: Bool }
-
-test "verify agrees with a slow model" (
-  world: World,
-  first: Series,
-  others: List<Series>,
-  years: (ModelYear, ModelYear)?,
-  starts_right: Bool,
-) with scenarios {
-  slots = world.slots()
-  var replies = List<Reply>()
-  for slot in 0..slots.size {
-    if starts_right and slots[slot].count is not none { replies.push(Reply { slot, error: 0 }) }
-  }
-
-  for series in [first] + others {
-    for i in 0..=Int(series.length) {
-      slot = (series.start + i * series.step).floor_mod(slots.size)
-      if series.has_unreal_dates or slots[slot].count is not none or replies.is_empty() {
-        replies.push(Reply { slot, error: possible_errors[series.error] })
-      }
-    }
-  }
-
-  given: (Int, Int)? =
-    years.map(((a, b)) => (world.leap_year + min(a, b), world.leap_year + max(a, b)))
-  operands = if given is some((from, to)) { "{from} {to}" } else { "" }
-  lines = replies.map(reply => reply.line(slots)).join("")
-  (exit_code, stdout) = verify_model.verdict(slots, replies, given)
-  with_tool(() => {
-    expect run_command("verify {operands} {world.option}", input: lines)
-      == CommandResult { exit_code, stdout }
   })
 }

@@ -1,16 +1,19 @@
-// A slow, plain `verify`, written from the ticket's words. It shares no code with the real one.
+// Compares `datebench verify` with a slow, plain model of it, on drawn answers. The model follows
+// README.md and NOTES.md, and shares no code with the real one.
+import server/scenarios { CommandResult, run_command }
+import ../main { with_tool }
 
 // A leap year and the years beside it, and the option that gives its January 1 this count.
-pub table World | leap_year: Int | new_year_count: Int | option: Str {
-  year_zero     | 0              | 0                   | "--day-zero 0000-01-01"
-  spreadsheet   | 2000           | 36_526              | "--spreadsheet"
+table World   | leap_year: Int | new_year_count: Int | option: Str {
+  year_zero   | 0              | 0                   | "--day-zero 0000-01-01"
+  spreadsheet | 2000           | 36_526              | "--spreadsheet"
 }
 
 // A date that may not exist. A real one has its right count.
-pub data Slot { text: Text, year: Int, count: Int? }
+data Slot { text: Text, year: Int, count: Int? }
 
 // Every date from month 00 to 13 and day 00 to 32, in the order that findings go in.
-pub fn World.slots(self) -> List<Slot> {
+fn World.slots(self) -> List<Slot> {
   var all = List<Slot>(), next_count = @new_year_count - 365
   for year in @leap_year - 1..=@leap_year + 1 {
     year_text = if year == -1 { "-0001" } else { year.zero_pad(4) }
@@ -29,12 +32,12 @@ pub fn World.slots(self) -> List<Slot> {
 }
 
 // These are in order. The large ones are the same as 0 or 1 in their low 64 bits.
-pub const possible_errors: [i128; 8] = [-(1 << 64), -2, -1, 0, 1, 2, 1 << 64, (1 << 64) + 1]
+const possible_errors: [i128; 8] = [-(1 << 64), -2, -1, 0, 1, 2, 1 << 64, (1 << 64) + 1]
 
 // An answer for a slot, which is off by this much.
-pub data Reply { slot: Int, error: i128 }
+data Reply { slot: Int, error: i128 }
 
-pub fn Reply.line(self, slots: [Slot]) -> Text {
+fn Reply.line(self, slots: [Slot]) -> Text {
   "{slots[@slot].text} {(slots[@slot].count else 0) + @error}\n"
 }
 
@@ -55,7 +58,7 @@ fn stretch_from(slots: [Slot], start: Int, is_marked: fn(Int) -> Bool) -> Text? 
 }
 
 // Returns the exit code and the output, for at least one reply.
-pub fn verdict(slots: [Slot], replies: [Reply], years: (Int, Int)?) -> (Int, Text) {
+fn verdict(slots: [Slot], replies: [Reply], years: (Int, Int)?) -> (Int, Text) {
   var errors = List.filled(slots.size, List<i128>())
   for reply in replies { errors[reply.slot].push(reply.error) }
   is_missing = List.filled_by(slots.size, at => {
@@ -96,4 +99,44 @@ pub fn verdict(slots: [Slot], replies: [Reply], years: (Int, Int)?) -> (Int, Tex
   }
 
   (Int(found > 0), (lines + [totals]).join("\n") + "\n")
+}
+
+type ErrorIndex = Int where 0 <= it < possible_errors.size
+type Step = Int where -3 <= it <= 3
+type ModelYear = Int where -1 <= it <= 1
+
+// Answers for a series of dates, which are all off by the same amount.
+data Series { start: u16, length: u8, step: Step, error: ErrorIndex, has_unreal_dates: Bool }
+
+test "verify agrees with a slow model" (
+  world: World,
+  first: Series,
+  others: List<Series>,
+  years: (ModelYear, ModelYear)?,
+  starts_right: Bool,
+) with scenarios {
+  slots = world.slots()
+  var replies = List<Reply>()
+  for slot in 0..slots.size {
+    if starts_right and slots[slot].count is not none { replies.push(Reply { slot, error: 0 }) }
+  }
+
+  for series in [first] + others {
+    for i in 0..=Int(series.length) {
+      slot = (series.start + i * series.step).floor_mod(slots.size)
+      if series.has_unreal_dates or slots[slot].count is not none or replies.is_empty() {
+        replies.push(Reply { slot, error: possible_errors[series.error] })
+      }
+    }
+  }
+
+  given: (Int, Int)? =
+    years.map(((a, b)) => (world.leap_year + min(a, b), world.leap_year + max(a, b)))
+  operands = if given is some((from, to)) { "{from} {to}" } else { "" }
+  lines = replies.map(reply => reply.line(slots)).join("")
+  (exit_code, stdout) = verdict(slots, replies, given)
+  with_tool(() => {
+    expect run_command("verify {operands} {world.option}", input: lines)
+      == CommandResult { exit_code, stdout }
+  })
 }
