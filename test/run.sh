@@ -78,6 +78,17 @@ expect_exit 2 timeout 20 "$PROGRAM" run -2147483648 2147483647 --time 999us --sa
 expect_text err 1ms
 [ ! -s out ]
 [ ! -e short.json ]
+expect_exit 2 timeout 20 "$PROGRAM" run -2147483648 2147483647 --time 500ns --save short.json
+expect_text err 'a length of time of at least 1ms'
+[ ! -s out ]
+[ ! -e short.json ]
+
+# So is a file that's nearly a report, but has something that saving it again would drop.
+echo '{"runs":[],"note":"keep this"}' > notes.json
+expect_exit 2 timeout 20 "$PROGRAM" run -2147483648 2147483647 --save notes.json
+expect_text err "notes.json isn't a datebench report"
+[ ! -s out ]
+expect_text notes.json 'keep this'
 
 # The program's limits let it look at a folder that's there, wherever that is.
 expect_exit 0 "$PROGRAM" run 0 0 --time 1ms --only small --save "$PWD/reports/new.json"

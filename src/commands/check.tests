@@ -9,6 +9,14 @@ test "check takes negative years" with scenarios {
   })
 }
 
+test "check covers the years on both sides of the first that can be packed" with scenarios {
+  with_tool(() => {
+    expect run_command("check -4000002 -3999997") == CommandResult {
+      stdout: "Checked 2,191 dates, in the years -4000002 to -3999997.\n" + agreement,
+    }
+  })
+}
+
 test "a range that makes no sense is refused" with scenarios {
   with_tool(() => {
     result = run_command(

@@ -152,15 +152,42 @@ test "a ratio is left out if it goes against the times beside it" with scenarios
   })
 }
 
+test "each case is compared by the medians of its own latest runs" with scenarios {
+  with_tool(() => {
+    earlier_small = (List.filled(5, 2.0) + List.filled(4, 4.0)).map(
+      ns => run_json([(small_eras, [ns]), (small_walk, [1.0, 4.0, 90.0])], full_time)
+    )
+    earlier_others =
+      List.filled(3, run_json([(medium_walk, [80.0]), (wide_eras, [3.0])], full_time))
+    later_small = (List.filled(4, 1.8) + List.filled(5, 3.6)).map(
+      ns => run_json([(small_eras, [ns]), (small_walk, [0.5, 2.0, 300.0])], full_time)
+    )
+    later_others =
+      [10.0, 20.0, 30.0, 100.0, 100.0, 100.0].map(ns => run_json([(medium_walk, [ns])], full_time))
+    expect_comparison(earlier_small + earlier_others, later_small + later_others, """
+      Time per date, from the latest runs of each build (15 saved of the later one, 12 of the earlier):
+                                              time       best  spread  runs  since the earlier build
+      1970 to 2069, date to days, eras     3.60 ns    1.80 ns   50.0%     9  not clear, was 2.00 ns
+      1970 to 2069, date to days, walk     2.00 ns    2.00 ns    0.0%     9  2.00x faster, was 4.00 ns
+      -9999 to 9999, days to date, walk  100.00 ns  100.00 ns    0.0%     3  not clear (1.25x slower), was 80.00 ns
+      Missing from the current runs: -1000000 to 1000000, date to days, eras
+
+      For a clear answer, time each range with the two builds in turn, at least 6 times each.
+
+      """)
+  })
+}
+
 test "compare needs two reports" with scenarios {
   with_tool(() => {
     write_file("old.json", earlier_report)
     expect run_command("compare old.json new.json")
       == CommandResult { exit_code: 2, stderr: "datebench: new.json: no such file or folder\n" }
 
-    write_file("new.json", "notes")
+    write_file("new.json", each("notes", `{"runs":[`))
     result = run_command("compare old.json new.json")
-    expect result.exit_code == 2 and result.stderr.contains("new.json isn't a datebench report")
+    expect result.exit_code == 2 and result.stdout == ""
+    expect result.stderr.contains("new.json isn't a datebench report")
   })
 }
 

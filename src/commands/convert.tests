@@ -100,3 +100,14 @@ test "convert prints what came before a number that a spreadsheet lacks" with sc
     }
   })
 }
+
+test "convert starts at a spreadsheet's 61, and stops at its false leap day" with scenarios {
+  with_tool(() => {
+    expect run_command("convert --spreadsheet", input: "61\n1900-03-01\n60\n62\n")
+      == CommandResult {
+        exit_code: 2,
+        stdout: "1900-03-01 61\n1900-03-01 61\n",
+        stderr: "datebench: line 3: {not_covered}\n",
+      }
+  })
+}

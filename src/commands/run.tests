@@ -113,9 +113,20 @@ test "run refuses options that make no sense" with scenarios {
 
 test "a --time under 1ms is refused before the check" with scenarios {
   with_tool(() => {
-    time = each("999us", "100us", "0s", "0.5ms", "999999ns", "500ns", "-1s")
-    result = run_command("run 0 0 --time {time} --save new.json")
-    expect result.exit_code == 2 and result.stdout == "" and result.stderr.contains("1ms")
+    too_short = "--time: has to be at least 1ms"
+    unreadable = "--time has to be a length of time of at least 1ms, such as 250ms, 30s or 1h30m"
+    (time, message) = each(
+      ("999us", too_short),
+      ("100us", too_short),
+      ("0s", too_short),
+      ("0.5ms", too_short),
+      ("999999ns", unreadable),
+      ("500ns", unreadable),
+      ("-1s", unreadable),
+    )
+
+    expect run_command("run 0 0 --time {time} --save new.json")
+      == CommandResult { exit_code: 2, stderr: "datebench: {message} (see --help)\n" }
     expect read_file("new.json") is none
   })
 }

@@ -240,6 +240,16 @@ test "an answer is read with every part at its longest" with scenarios {
   })
 }
 
+test "one input may separate its dates and counts in every way" with scenarios {
+  with_tool(() => {
+    padding = " ".repeat(80)
+    lines = "1904-01-01,0\n1904-01-02 \t 1\n1904-01-03 ,2\n1904-01-04\t,\t+3\n"
+      + "+{"0".repeat(40)}1904-01-05{padding},{padding}00000000000000000004\r\n1903-12-31,-0\n"
+    expect run_command("verify --day-zero 1904-01-01", input: lines)
+      == CommandResult { exit_code: 1, stdout: "1903-12-31: 1 too high\nAnswers: 6. Wrong: 1.\n" }
+  })
+}
+
 test "verify accepts a spreadsheet's export" with scenarios {
   with_tool(() => {
     lines = "{mark}2024-02-29,45351\r\n2024-03-01, 45352\r\n1970-01-01 \t, 25569\r\n"
@@ -306,7 +316,10 @@ test "verify stops at a date that --spreadsheet doesn't cover" with scenarios {
 test "verify refuses years that --spreadsheet doesn't wholly cover" with scenarios {
   with_tool(() => {
     years = each("9999 10000", "1900 1900", "1900 2024", "1899 1901", "-2024 2024")
-    result = run_command("verify {years} --spreadsheet", input: "9999-12-31,2958465\n")
-    expect result.exit_code == 2 and result.stdout == "" and result.stderr.contains("1901 to 9999")
+    line = each("9999-12-31,2958465\n", "2024-02-29,45351\n")
+    expect run_command("verify {years} --spreadsheet", input: line) == CommandResult {
+      exit_code: 2,
+      stderr: "datebench: with --spreadsheet, the years have to be from 1901 to 9999 (see --help)\n",
+    }
   })
 }
