@@ -8,6 +8,8 @@ pub type Year = Int where min_year <= it <= max_year
 pub type Month = Int where 1 <= it <= 12
 pub type Day = Int where 1 <= it <= 31
 
+pub data Years { first: Year, last: Year } where first <= last
+
 // Day counts start from 1970-01-01, which is day 0. These are the first and last dates' counts.
 pub const epoch_year = 1970
 pub const min_day_count = -784_353_015_833

@@ -5,7 +5,7 @@
 // skipped. A year goes in batches, as the timed dates do, unless it's too far off to pack.
 import parallel
 import ./asking { Answers, Ask }
-import ./calendar { Date, Year, days_in_month, is_leap }
+import ./calendar { Date, Year, days_in_month, is_leap, Years }
 import ./counting { count_of, days_before_month, new_year_count, year_length }
 import ./lanes { batch_size }
 import ./methods { Method }
@@ -15,8 +15,6 @@ import ./walk { NewYear }
 
 // Enough parts to keep every core busy until the end.
 const max_parts = 256
-
-pub data Years { first: Year, last: Year } where first <= last
 
 pub data Mismatch { method: Method, date: Date, day_count: Int, actual: Answers }
 

@@ -1,6 +1,5 @@
 // Keeps track of which days in the given years have had an answer.
-import ./calendar { Date, DayCount }
-import ./check { Years }
+import ./calendar { Date, DayCount, Years }
 import ./counting { count_of }
 import ./eras
 import ./findings { Findings }

@@ -5,8 +5,8 @@ import file_details
 import io
 import system
 import ./bench
-import ./calendar { Year }
-import ./check { Years }
+import ./calendar { Year, Years }
+import ./check
 import ./convert
 import ./counting { count_of }
 import ./eras
@@ -21,20 +21,24 @@ import ./verify
 
 // Checks and times three ways to convert Gregorian dates to day counts and back.
 type Command =
-  | check(first: Year, last: Year)  // convert every date in these years with every method
-  | run(first: Year, last: Year, Run)  // check these years, time the methods, and save the times
-  | compare(earlier: cli.File, later: cli.File)  // compare two builds' reports
-  | convert(Counting)  // read dates or day counts from standard input, and print both
-  // judge the dates and day counts that your own code gives, from standard input
-  | verify(first: Year?, last: Year?, Counting)  // judge your code's answers, from standard input
+  // convert every date in these years with every method
+  | check(first: Year, last: Year)
+  // check these years, time the methods, and save the times
+  | run(first: Year, last: Year, RunOptions)
+  // compare two builds' reports
+  | compare(earlier: cli.File, later: cli.File)
+  // read dates or day counts from standard input, and print both
+  | convert(NumberingOptions)
+  // judge your code's answers, from standard input
+  | verify(first: Year?, last: Year?, NumberingOptions)
 
-data Run {
+data RunOptions {
   save: cli.File,             // the report to add this run to. Keep one for each build
   only: Range?,               // time just this range
   time: TimePerCase = 500ms,  // how long to time each method, in each row of both tables
 }
 
-data Counting {
+data NumberingOptions {
   day_zero: Text?,    // the date that is day 0 (1970-01-01 by default)
   spreadsheet: Bool,  // use a spreadsheet's day numbers, from 1900-03-01 to 9999-12-31
 }
@@ -42,8 +46,8 @@ data Counting {
 type TimePerCase = Duration where it >= 1ms, "has to be at least 1ms"
 
 Command is cli.Cli
-Run is cli.Cli { only as "--only" }
-Counting is cli.Cli { day_zero as "--day-zero DATE" }
+RunOptions is cli.Cli { only as "--only" }
+NumberingOptions is cli.Cli { day_zero as "--day-zero DATE" }
 
 fn years_between(first: Year, last: Year) -> Years {
   if first > last {
@@ -61,7 +65,7 @@ fn optional_years(first: Year?, last: Year?) -> Years? {
   }
 }
 
-fn Counting.numbering(self) -> Numbering {
+fn NumberingOptions.numbering(self) -> Numbering {
   claim if succeeds {
     match result {
       :spreadsheet => @spreadsheet and @day_zero is none
@@ -106,7 +110,7 @@ fn check_all(years: Years, to_be_timed: [Sample]) {
   Console.print("All three methods agree, and every date comes back from its day count.")
 }
 
-fn run(years: Years, options: Run) {
+fn run(years: Years, options: RunOptions) {
   claim before bench.measure(_, time) { time == options.time }
 
   // What was measured is saved once, with its `--time`, in the file that was named.
@@ -148,13 +152,13 @@ fn perform(command: Command) {
 
   // Lines are converted with the numbering that was asked for.
   claim before convert.convert(numbering) {
-    command is :convert(counting) and Counting.numbering(counting) returned (numbering)
+    command is :convert(options) and NumberingOptions.numbering(options) returned (numbering)
   }
 
   // Answers are judged with the numbering and the years that were asked for.
-  claim if succeeds and command is :verify(first, last, counting) {
+  claim if succeeds and command is :verify(first, last, options) {
     any verify.verify(years, numbering) returned _ {
-      Counting.numbering(counting) returned (numbering)
+      NumberingOptions.numbering(options) returned (numbering)
         and years?.first == first
         and years?.last == last
     }
@@ -164,9 +168,9 @@ fn perform(command: Command) {
     :check(first, last) => check_all(years_between(first, last), [])
     :run(first, last, options) => run(years_between(first, last), options)
     :compare(earlier, later) => compare(earlier.path(), later.path())
-    :convert(counting) => convert.convert(counting.numbering())
-    :verify(first, last, counting) =>
-      verify_answers(optional_years(first, last), counting.numbering())
+    :convert(options) => convert.convert(options.numbering())
+    :verify(first, last, options) =>
+      verify_answers(optional_years(first, last), options.numbering())
   }
 }
 

@@ -1,6 +1,5 @@
 // How `convert` and `verify` number the days, and which dates have a number.
-import ./calendar { Date, DayCount }
-import ./check { Years }
+import ./calendar { Date, DayCount, Years }
 import ./counting { count_of }
 import ./eras
 import ./notation { Problem, WrittenDate }

@@ -126,12 +126,12 @@ fn Change.of(name: Str, earlier_runs: [Run], later_runs: [Run]) -> Change? {
   }
 }
 
-type Verdict =
+type Judgment =
   | judged(Comparison)
   | timed_differently
   | against_the_times  // The pairs of runs point one way, and the two times the other.
 
-Verdict is Shown {
+Judgment is Shown {
   fn text(self) -> Text {
     match self {
       :judged(comparison) => "{comparison}"
@@ -148,7 +148,7 @@ spec fn Change.is_timed_alike(self) -> Bool {
 }
 
 // As with a winner, a build can win most rounds and still show the slower time.
-fn Change.verdict(self) -> Verdict {
+fn Change.judgment(self) -> Judgment {
   claim (result is :timed_differently) == not @is_timed_alike()
   claim (result is :judged(:faster(_))) == (@is_timed_alike() and clearly_beat(@later, @earlier))
   claim (result is :judged(:slower(_)))
@@ -186,7 +186,7 @@ fn case_row(case: Case, change_text: Str) -> List<Text> {
 }
 
 fn Change.row(self) -> List<Text> {
-  case_row(@later, "{@verdict()}, was {time_text(@earlier.median())}")
+  case_row(@later, "{@judgment()}, was {time_text(@earlier.median())}")
 }
 
 // The cases' names come from files, which may be someone else's. A table makes them safe to print.

@@ -60,7 +60,7 @@ inline fn year_at(day_of_era: u32) -> Int {
   guess + Int(day_of_era >= year_start(guess + 1))
 }
 
-inline fn row_of(year_of_era: Int) -> Row {
+inline fn row_for_year(year_of_era: Int) -> Row {
   proved require 0 <= year_of_era < 400
   claim (result == 1) == is_leap(year_of_era)
 
@@ -92,7 +92,7 @@ pub fn to_days(date: Date) -> Int {
 
   year = u64(date.year + years_before_zero)
   (era, year_of_era) = (Int(year / 400), Int(year % 400))
-  day_of_year = month_start(row_of(year_of_era), date.month) + date.day - 1
+  day_of_year = month_start(row_for_year(year_of_era), date.month) + date.day - 1
   era * days_in_era + year_start(year_of_era) + day_of_year - days_before_epoch
 }
 
@@ -104,7 +104,7 @@ pub fn to_date(day_count: DayCount) -> Date {
   year_of_era = year_at(day_of_era)
   proof eras_repeat(era, year_of_era)
 
-  row = row_of(year_of_era)
+  row = row_for_year(year_of_era)
   day_of_year = Int(day_of_era) - year_start(year_of_era)
   month = month_at(row, day_of_year)
   day = day_of_year - month_start(row, month) + 1

@@ -1,6 +1,5 @@
 // The verify command, which judges the answers of someone else's code.
-import ./calendar { Date }
-import ./check { Years }
+import ./calendar { Date, Years }
 import ./counting { count_of }
 import ./coverage { Coverage }
 import ./eras
