@@ -7,12 +7,20 @@ must not panic
 
 pub const batch_size = 64
 
-inline fn row_of<T: Plain + Equal>(zero: T, item: fn(Int) -> T) -> [T; batch_size] {
+inline fn row_of<T: Plain + Equal>(filler: T, item: fn(Int) -> T) -> [T; batch_size] {
   claim every k in 0..batch_size { result[k] == item(k) }
 
-  var row = [zero; batch_size]
+  var row = [filler; batch_size]
   for k in 0..batch_size { row[k] = item(k) }
   row
+}
+
+// A row of any type, for code that isn't timed. It works out the first item twice, which would add
+// to a method's machine code. So the methods use the four below, which start from zeros.
+pub inline fn batch_of<T: Plain + Equal>(item: fn(Int) -> T) -> [T; batch_size] {
+  claim every k in 0..batch_size { result[k] == item(k) }
+
+  row_of(item(0), item)
 }
 
 pub inline fn u8s(item: fn(Int) -> u8) -> [u8; batch_size] { row_of(0, item) }

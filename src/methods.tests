@@ -2,8 +2,8 @@
 import sim
 import ./calendar { days_in_era }
 import ./known_dates { known }
-import ./lanes { batch_size }
-import ./packed { ShortCount, batch_of }
+import ./lanes { batch_of, batch_size }
+import ./packed { ShortCount }
 import ./walk
 
 fn expect_answers(method: Method, dates: Dates, counts: Counts, start: NewYear) {

@@ -27,14 +27,6 @@ pub type Counts = [ShortCount; batch_size]
 // A batch's results. They have no range, so that no method is timed with a test of its own answer.
 pub type Converted = [i32; batch_size]
 
-pub inline fn batch_of<T: Plain + Equal>(item: fn(Int) -> T) -> [T; batch_size] {
-  claim every k in 0..batch_size { result[k] == item(k) }
-
-  var batch = [item(0); batch_size]
-  for k in 1..batch_size { batch[k] = item(k) }
-  batch
-}
-
 pub inline fn pack(date: Date) -> PackedDate {
   require min_year <= date.year <= max_year
 

@@ -2,9 +2,9 @@
 import random
 import ./calendar { Date, DayCount }
 import ./counting { count_of }
-import ./lanes { batch_size }
+import ./lanes { batch_of, batch_size }
 import ./methods { Method }
-import ./packed { Converted, Counts, Dates, PackedYear, ShortCount, batch_of, stands_for }
+import ./packed { Converted, Counts, Dates, PackedYear, ShortCount, stands_for }
 import ./tally
 import ./walk
 

@@ -6,9 +6,9 @@ import server/scenarios {
 }
 import ../asking { Ask }
 import ../faults { FaultyMethods, wrong_count, wrong_date }
+import ../lanes { batch_of }
 import ../main { agreement, with_tool }
 import ../methods { Method }
-import ../packed { batch_of }
 import ../samples { Direction, Mode, Output, Range, Sample, samples_of }
 import ./sample_reports { earlier_report }
 
