@@ -7,6 +7,7 @@ import system
 import ./bench
 import ./calendar { Year, Years }
 import ./check
+import ./comparison { comparison_text }
 import ./convert
 import ./counting { count_of }
 import ./eras
@@ -140,8 +141,8 @@ fn run(years: Years, options: RunOptions) {
 }
 
 fn compare(earlier: Path, later: Path) {
-  comparison = results.comparison_text(reports.read_runs(earlier), reports.read_runs(later))
-  Console.print(comparison.trim_end())
+  text = comparison_text(reports.read_runs(earlier), reports.read_runs(later))
+  Console.print(text.trim_end())
 }
 
 fn perform(command: Command) {
