@@ -7,35 +7,49 @@ import ./reports { Run }
 // With fewer runs than this of either build, timing calls no change clear.
 const runs_needed = 6
 
-// Each run's median counts as a round.
-fn merged(runs: [Run]) -> Report {
-  timing.merge_runs(runs.map(run => Report { cases: run.cases }))
+// What one run measured for one case.
+data Measurement { case: Case, time_ns: Int? }
+
+// Only the median is compared, and it's far quicker to copy than all of the rounds.
+fn Measurement.of(case: Case, time_ns: Int?) -> Measurement {
+  Measurement { case: Case { ..case, samples_ns: [case.median()] }, time_ns }
 }
 
-// The runs that have this case, with just that case in each.
-fn runs_with(name: Str, runs: [Run]) -> List<Run> {
-  runs.flat_map(run => {
-    run.cases
-      .filter(case => case.name == name)
-      .map(case => Run { cases: [case], time_ns: run.time_ns })
-  })
+// Each case's measurements, oldest first. With `--only`, a case may be in just some of the runs.
+fn by_case(runs: [Run]) -> Map<Str, List<Measurement>> {
+  var found = Map<Str, List<Measurement>>()
+  for run in runs {
+    for case in run.cases {
+      found.get_or_insert(case.name, []).push(Measurement.of(case, run.time_ns))
+    }
+  }
+
+  found
+}
+
+// One case over several runs, in which each run's median counts as a round.
+fn across_runs(measurements: [Measurement]) -> Case {
+  require not measurements.is_empty()
+
+  timing.merge_runs(measurements.map(one => Report { cases: [one.case] })).cases[0]
 }
 
 // One case's times in two builds, and the `--time` of each run that they come from.
 data Change { earlier: Case, later: Case, times_ns: List<Int?> }
 
-// Runs are compared in pairs, which is only fair if they were made in turn. One report may also
-// hold older runs, so the pairs are counted from the end. Returns none if there are no pairs.
-fn Change.of(name: Str, earlier_runs: [Run], later_runs: [Run]) -> Change? {
-  (all_earlier, all_later) = (runs_with(name, earlier_runs), runs_with(name, later_runs))
+// Chooses the runs that are compared. They go in pairs, which is only fair if they were made in
+// turn. One report may also hold older runs, so the pairs are counted from the end.
+fn Change.of(all_earlier: [Measurement], all_later: [Measurement]) -> Change {
   pairs = min(all_earlier.size, all_later.size)
   (earlier, later) = (all_earlier.last_items(pairs), all_later.last_items(pairs))
   Change {
-    earlier: try merged(earlier).get(name),
-    later: try merged(later).get(name),
-    times_ns: (earlier + later).map(run => run.time_ns),
+    earlier: across_runs(earlier),
+    later: across_runs(later),
+    times_ns: earlier.map(one => one.time_ns) + later.map(one => one.time_ns),
   }
 }
+
+fn Change.needs_more_runs(self) -> Bool { @later.samples_ns.size < runs_needed }
 
 type Judgment =
   | judged(Comparison)
@@ -104,40 +118,27 @@ fn Change.row(self) -> List<Text> {
 }
 
 // The cases' names come from files, which may be someone else's. A table makes them safe to print.
-fn changes_text(earlier_runs: [Run], later_runs: [Run]) -> Text {
-  (earlier, later) = (merged(earlier_runs), merged(later_runs))
-  heading: List<Text> = ["", "time", "best", "spread", "runs", "since the earlier build"]
-  rows = later.cases.map(case => {
-    change = Change.of(case.name, earlier_runs, later_runs) else return case_row(case, "new")
-    change.row()
-  })
+pub fn comparison_text(earlier_runs: [Run], later_runs: [Run]) -> Text {
+  (earlier, later) = (by_case(earlier_runs), by_case(later_runs))
+  var rows: List<List<Text>> = [["", "time", "best", "spread", "runs", "since the earlier build"]]
+  var needs_more_runs = false
+  for name, measurements in later {
+    if earlier.get(name) is some(earlier_measurements) {
+      change = Change.of(earlier_measurements, measurements)
+      rows.push(change.row())
+      if change.needs_more_runs() { needs_more_runs = true }
+    } else {
+      rows.push(case_row(across_runs(measurements), "new"))
+    }
+  }
 
-  missing = earlier.cases.filter(case => later.get(case.name) is none)
-  unicode.format_table([heading] + rows, [:left, :right, :right, :right, :right])
-    + unicode.format_table(missing.map(case => ["Missing from the current runs: {case.name}"]), [])
-}
-
-// With `--only`, a case may be in just some of a report's runs.
-fn needs_more_runs(earlier: Report, later: Report) -> Bool {
-  later.cases.any(case => {
-    earlier_case = earlier.get(case.name) else return false
-    min(earlier_case.samples_ns.size, case.samples_ns.size) < runs_needed
-  })
-}
-
-// Only a run's medians are compared, and they're far quicker to copy than all of its rounds.
-fn just_medians(run: Run) -> Run {
-  cases = run.cases.map(case => Case { ..case, samples_ns: [case.median()] })
-  Run { cases, time_ns: run.time_ns }
-}
-
-pub fn comparison_text(earlier_saved: [Run], later_saved: [Run]) -> Text {
-  (earlier_runs, later_runs) = (earlier_saved.map(just_medians), later_saved.map(just_medians))
+  missing = earlier.keys().filter(name => not later.has(name))
   var text = "Time per date, from the latest runs of each build "
     + "({later_runs.size} saved of the later one, {earlier_runs.size} of the earlier):\n"
-    + changes_text(earlier_runs, later_runs)
+    + unicode.format_table(rows, [:left, :right, :right, :right, :right])
+    + unicode.format_table(missing.map(name => ["Missing from the current runs: {name}"]), [])
 
-  if needs_more_runs(merged(earlier_runs), merged(later_runs)) {
+  if needs_more_runs {
     text.add("\nFor a clear answer, time each range with the two builds in turn, ")
     text.add("at least {runs_needed} times each.\n")
   }

@@ -162,6 +162,12 @@ test "the best and the spread are those of the compared runs' times" (quarter: u
   expect (percent - 100.0 * (sorted[3 * n] - sorted[n]) / sorted[2 * n]).abs() < 0.051
 }
 
+test "a time that overflows has no ratio that's a number" {
+  overflowing = Run { cases: [Case { name: "a", samples_ns: [2.0, 2.2, 1.7e308, 1.7e308] }] }
+  expect line_of(runs_of(1, "a", 1.05), [overflowing])
+    .ends_with("  1  not clear (NaNx slower), was 1.05 ns")
+}
+
 test "a report can't send escape codes to the terminal" {
   expect not comparison_text(runs_of(1, "\u{1b}[2J", 1.0), runs_of(1, "\u{1b}[H", 1.0)).has(0x1b)
 }
