@@ -72,7 +72,9 @@ spec fn Change.is_timed_alike(self) -> Bool {
   }
 }
 
-// As with a winner, a build can win most rounds and still show the slower time.
+// Decides what a row says. A build can win most pairs of runs and still show the higher time. So a
+// result only stands if the build that its ratio favors has the lower time. If the times are equal
+// it isn't clear, and if they go the other way its ratio is left out too.
 fn Change.judgment(self) -> Judgment {
   claim (result is :timed_differently) == not @is_timed_alike()
   claim (result is :judged(:faster(_)))
@@ -95,16 +97,16 @@ fn Change.judgment(self) -> Judgment {
 
   if @times_ns.any(time_ns => time_ns != @times_ns[0]) { return :timed_differently }
 
-  (is_lower, is_higher) = (@later.median() < @earlier.median(), @later.median() > @earlier.median())
-  comparison: Comparison = match @later.compare(@earlier) {
-    :faster(ratio) if not is_lower => :inconclusive(ratio)
-    :slower(ratio) if not is_higher => :inconclusive(ratio)
-    other => other
+  by_pairs = @later.compare(@earlier)
+  :faster(ratio) | :slower(ratio) | :inconclusive(ratio) = by_pairs else return :judged(by_pairs)
+  (favored, other) = if ratio >= 1.0 { (@later, @earlier) } else { (@earlier, @later) }
+  if favored.median() < other.median() {
+    :judged(by_pairs)
+  } else if favored.median() > other.median() {
+    :against_the_times
+  } else {
+    :judged(:inconclusive(ratio))
   }
-
-  :inconclusive(ratio) = comparison else return :judged(comparison)
-  goes_against = if ratio >= 1.0 { is_higher } else { is_lower }
-  if goes_against { :against_the_times } else { :judged(comparison) }
 }
 
 fn case_row(case: Case, change_text: Str) -> List<Text> {
