@@ -5,90 +5,20 @@ import file_details
 import io
 import system
 import ./bench
-import ./calendar { Year, Years }
+import ./calendar { Years }
 import ./check
+import ./command_line {
+  Command, NumberingOptions, RunOptions, optional_years, read_command, years_between,
+}
 import ./comparison { comparison_text }
 import ./convert
-import ./counting { count_of }
-import ./eras
 import ./input
-import ./notation
 import ./numbering { Numbering }
 import ./reports
 import ./results
 import ./sample_check
 import ./samples { Mode, Range, Sample, samples_of }
 import ./verify
-
-// Checks and times three ways to convert Gregorian dates to day counts and back.
-type Command =
-  // convert every date in these years with every method
-  | check(first: Year, last: Year)
-  // check these years, time the methods, and save the times
-  | run(first: Year, last: Year, RunOptions)
-  // compare two builds' reports
-  | compare(earlier: cli.File, later: cli.File)
-  // read dates or day counts from standard input, and print both
-  | convert(NumberingOptions)
-  // judge your code's answers, from standard input
-  | verify(first: Year?, last: Year?, NumberingOptions)
-
-data RunOptions {
-  save: cli.File,             // the report to add this run to. Keep one for each build
-  only: Range?,               // time just this range
-  time: TimePerCase = 500ms,  // how long to time each method, in each row of both tables
-}
-
-data NumberingOptions {
-  day_zero: Text?,    // the date that is day 0 (1970-01-01 by default)
-  spreadsheet: Bool,  // use a spreadsheet's day numbers, from 1900-03-01 to 9999-12-31
-}
-
-type TimePerCase = Duration where it >= 1ms, "has to be at least 1ms"
-
-Command is cli.Cli
-RunOptions is cli.Cli { only as "--only" }
-NumberingOptions is cli.Cli { day_zero as "--day-zero DATE" }
-
-fn years_between(first: Year, last: Year) -> Years {
-  if first > last {
-    fail cli.invalid("datebench", "the first year is after the last")
-  }
-
-  Years { first, last }
-}
-
-fn optional_years(first: Year?, last: Year?) -> Years? {
-  match (first, last) {
-    (some(from), some(to)) => years_between(from, to)
-    (none, none) => none
-    else => fail cli.invalid("datebench", "give both the first year and the last, or neither")
-  }
-}
-
-fn NumberingOptions.numbering(self) -> Numbering {
-  claim if succeeds {
-    match result {
-      :spreadsheet => @spreadsheet and @day_zero is none
-      :from(zero) => {
-        not @spreadsheet
-          and zero
-            == if @day_zero is some(text) { count_of(notation.parse_real_date(text)) } else { 0 }
-      }
-    }
-  }
-
-  text = @day_zero else return if @spreadsheet { :spreadsheet } else { :from(0) }
-  if @spreadsheet {
-    fail cli.invalid("datebench", "give --spreadsheet or --day-zero, but not both")
-  }
-
-  date = notation.parse_real_date(text) catch _ {
-    fail cli.invalid("datebench", "--day-zero has to be a real date within the limits")
-  }
-
-  :from(eras.to_days(date))
-}
 
 fn verify_answers(years: Years?, numbering: Numbering) {
   if years is some(given) and not numbering.covers_years(given) {
@@ -135,8 +65,7 @@ fn run(years: Years, options: RunOptions) {
     Console.print("\n" + results.table_text(report, ranges, mode).trim_end())
   }
 
-  finished = reports.Run { cases: report.cases, time_ns: 1000 * options.time.micros() }
-  count = reports.add_run(options.save.path(), finished)
+  count = reports.add_run(options.save.path(), reports.Run(report.cases, options.time))
   Console.print("\nSaved as run {count} in {options.save.text()}.")
 }
 
@@ -179,15 +108,6 @@ fn report_error(exit_code: u8, message: Str) -> u8 {
   io.report(exit_code, "datebench: {system.unquoted_line(message)}")
 }
 
-// A negative time, or one such as 500ns, isn't read as a Duration, so TimePerCase never refuses it.
-fn with_time_minimum(take e: cli.Error) -> cli.Error {
-  if e.reason is not :bad_duration { return e }
-  cli.invalid(
-    "datebench",
-    "--time has to be a length of time of at least 1ms, such as 250ms, 30s or 1h30m",
-  )
-}
-
 fn main() -> u8 {
   // It exits with 1 after a wrong answer or a finding, and at no other time.
   claim (result == 1)
@@ -208,9 +128,9 @@ fn main() -> u8 {
   claim before reports.add_run { check.check returned _ and check.check never failed _ }
   claim never uses files except [files.read, file_details.with_parent, reports.add_run]
 
-  perform(cli.read<Command>("datebench")) catch failure {
+  perform(read_command()) catch failure {
     return match failure {
-      cli.Error(e) => cli.report(with_time_minimum(e))
+      cli.Error(e) => cli.report(e)
       check.Mismatch(mismatch) => report_error(1, "{mismatch}")
       input.BadLine(e) => report_error(2, "{e}")
       verify.NoAnswers(_) => report_error(2, "there are no answers on standard input")

@@ -11,6 +11,12 @@ pub data Run {
 
 pub Run is Json
 
+const ns_per_microsecond = 1000
+
+pub fn Run.new(take cases: List<timing.Case>, time_per_case: Duration) -> Run {
+  Run { cases, time_ns: ns_per_microsecond * time_per_case.micros() }
+}
+
 // The oldest run is first.
 data Saved { runs: List<Run> }
 
