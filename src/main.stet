@@ -18,11 +18,12 @@ import ./reports
 import ./results
 import ./sample_check
 import ./samples { Mode, Range, Sample, samples_of }
+import ./spreadsheet
 import ./verify
 
 fn verify_answers(years: Years?, numbering: Numbering) {
   if years is some(given) and not numbering.covers_years(given) {
-    fail cli.invalid("datebench", "with --spreadsheet, the years have to be from 1901 to 9999")
+    fail cli.invalid("datebench", system.unquoted_line(spreadsheet.years_message))
   }
 
   verify.verify(years, numbering)

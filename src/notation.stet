@@ -1,5 +1,6 @@
 // How dates and counts are written in the lines that `convert` and `verify` read.
 import ./calendar { Date, Day, Month, Year, date_text, days_in_month }
+import ./spreadsheet
 
 pub const blanks = ascii_set(" \t")
 const separators = ascii_set(", \t")
@@ -32,7 +33,7 @@ pub fn WrittenDate.real(self) -> Date? {
 pub table Problem    | message: Str {
   unreadable         | "it can't be read"
   beyond_limits      | "the year has to be from -2147483648 to 2147483647"
-  beyond_spreadsheet | "--spreadsheet covers 1900-03-01 to 9999-12-31, which are 61 to 2958465"
+  beyond_spreadsheet | spreadsheet.dates_message
   no_such_date       | "no such date"
 }
 

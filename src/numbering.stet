@@ -1,28 +1,24 @@
 // How `convert` and `verify` number the days, and which dates have a number.
 import ./calendar { Date, DayCount, Years }
 import ./counting { count_of }
-import ./eras
 import ./notation { Problem, WrittenDate }
+import ./spreadsheet
 
 pub type Numbering = from(zero: DayCount) | spreadsheet
-
-// Excel has 1 for 1900-01-01, but then counts a 1900-02-29. So it's only from the March after that
-// its numbers are the days since this one.
-const spreadsheet_zero = eras.to_days(Date(1899, 12, 30))
 
 // The day that counts are measured from.
 pub fn Numbering.zero(self) -> DayCount {
   match self {
     :from(zero) => zero
-    :spreadsheet => spreadsheet_zero
+    :spreadsheet => spreadsheet.zero
   }
 }
 
-// This goes by the year and the month, so that it also places a date that doesn't exist.
+// The date needn't exist.
 pub fn Numbering.covers(self, date: WrittenDate) -> Bool {
   match self {
     :from(_) => true
-    :spreadsheet => (date.year, date.month) >= (1900, 3) and date.year <= 9999
+    :spreadsheet => spreadsheet.covers(date.year, date.month)
   }
 }
 
@@ -63,7 +59,7 @@ pub proof fn spreadsheet_covers_61_to_the_last(date: Date) {
   claim Numbering.spreadsheet.covers(WrittenDate.of(date))
     == any count in 61..=2_958_465 { Numbering.spreadsheet.gives(date, count) }
 
-  spec count_given = count_of(date) - spreadsheet_zero
+  spec count_given = count_of(date) - spreadsheet.zero
   prove if Numbering.spreadsheet.covers(WrittenDate.of(date)) {
     61 <= count_given <= 2_958_465 and Numbering.spreadsheet.gives(date, count_given)
   }
