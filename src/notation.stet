@@ -76,24 +76,39 @@ pub fn parse_real_date(text: [u8]) -> Date fails Problem {
 
 pub data Answer { date: WrittenDate, count: Count }
 
-// The date and the count are separated by blanks, by one comma, or by both.
-pub fn parse_answer(line: [u8]) -> Answer fails Problem {
-  date_end = line.find_in(separators) else fail Problem.unreadable
-  var count_start = line.skip(date_end, blanks)
-  if line.get(count_start) is some(',') { count_start = line.skip(count_start + 1, blanks) }
-  count = parse_count(line[count_start..]) else fail Problem.unreadable
-  Answer { date: parse_date(line[..date_end]), count }
+// What may stand between a date and its count: spaces and tabs, one comma, or both.
+spec fn is_gap(text: [u8]) -> Bool {
+  text.size > 0 and every byte in text { byte is ' ' | '\t' | ',' } and every i in 0..text.size {
+    every j in 0..i { not (text[i] == ',' and text[j] == ',') }
+  }
 }
 
-// Reads an answer that has a comma or blanks, and not both. It's only here for its claim.
-pub fn parse_strict_answer(line: [u8]) -> Answer fails Problem {
-  // Allowing both changes no answer that could be read without that.
+pub fn parse_answer(line: [u8]) -> Answer fails Problem {
+  // Any line that's a date, a gap and a count is read as that date and that count.
+  claim every gap_start in 0..=line.size {
+    every gap_end in gap_start..=line.size {
+      if is_gap(line[gap_start..gap_end])
+          and parse_date(line[..gap_start]) succeeds
+          and parse_count(line[gap_end..]) is some(given) {
+        succeeds and result == Answer { date: parse_date(line[..gap_start]), count: given }
+      }
+    }
+  }
+
+  // No other line is read.
   claim if succeeds {
-    not (parse_answer(line) fails _) and parse_answer(line) == result
+    any gap_start in 0..=line.size {
+      any gap_end in gap_start..=line.size {
+        is_gap(line[gap_start..gap_end])
+          and parse_date(line[..gap_start]) succeeds
+          and parse_count(line[gap_end..]) is not none
+      }
+    }
   }
 
   date_end = line.find_in(separators) else fail Problem.unreadable
-  count_start = if line[date_end] == ',' { date_end + 1 } else { line.skip(date_end, blanks) }
+  var count_start = line.skip(date_end, blanks)
+  if line.get(count_start) is some(',') { count_start = line.skip(count_start + 1, blanks) }
   count = parse_count(line[count_start..]) else fail Problem.unreadable
   Answer { date: parse_date(line[..date_end]), count }
 }
