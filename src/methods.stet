@@ -97,6 +97,7 @@ pub fn Method.all_to_days(self, dates: [Dates], start: NewYear, edit counts: [Co
   claim walk_batch.all_to_days.calls.size == Int(self is :walk)
   claim tables_batch.all_to_days.calls.size == Int(self is :tables)
   claim eras_batch.all_to_days.calls.size == Int(self is :eras)
+  claim before walk_batch.all_to_days(_, from) { from == start }
   claim never panics
   claim terminates
 
@@ -113,6 +114,7 @@ pub fn Method.all_to_dates(self, counts: [Counts], start: NewYear, edit dates: [
   claim walk_batch.all_to_dates.calls.size == Int(self is :walk)
   claim tables_batch.all_to_dates.calls.size == Int(self is :tables)
   claim eras_batch.all_to_dates.calls.size == Int(self is :eras)
+  claim before walk_batch.all_to_dates(_, from) { from == start }
   claim never panics
   claim terminates
 

@@ -38,7 +38,7 @@ test "the timed loops convert every date, and the same ones in both modes" {
   }
 }
 
-test "each method is timed on as many dates as the notes say, from all over its range" {
+test "each sample has 16,384 dates from all over its range, but the walk's wide one has 64" {
   (range, first, last, walk_size) = each(
     (Range.small, 1970, 2069, 16_384),
     (Range.medium, -9999, 9999, 16_384),
