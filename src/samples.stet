@@ -122,7 +122,7 @@ pub fn Sample.convert(
   take room: Output,
 ) -> Output {
   // It runs this method once, in this direction and mode, and gives it 1970 as its start. Method
-  // passes that on to the walk. What the walk does with it is only tested, by test/run.sh.
+  // passes that on to the walk. No claim says that the walk then takes no short cut.
   claim Method.all_to_days.calls.size == Int(mode is :in_batches and direction is :to_days)
   claim Method.all_to_dates.calls.size == Int(mode is :in_batches and direction is :to_date)
   claim Method.each_to_days.calls.size == Int(mode is :singly and direction is :to_days)
