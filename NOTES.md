@@ -42,7 +42,6 @@
   or is really a file. If the save fails all the same, the times are still printed.
 - `compare` pairs the runs for each case separately, from the end of each report, as if they'd been
   made in turn. A run that's left over has no effect on that case's row.
-- `compare` exits with 0 even if the later build is slower.
 
 **Converting and verifying**
 - A line of input may be of any length, and a year may have any number of leading zeros. A count's

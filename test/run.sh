@@ -96,5 +96,8 @@ expect_exit 0 "$PROGRAM" run 0 0 --time 1ms --only small --save "$PWD/reports/ne
 expect_exit 2 "$PROGRAM" check 1 0
 expect_text err 'the first year is after the last'
 
+# Output that can't be written isn't lost in silence.
+expect_exit 101 sh -c '"$0" check 0 0 > /dev/full' "$PROGRAM"
+
 expect_exit 0 "$PROGRAM" --help
 expect_text out usage
